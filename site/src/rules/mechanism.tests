@@ -1,0 +1,90 @@
+import ./vector { heading }
+
+fn Mechanism.drawn(self) -> Pose { @pose() else panic("the loop doesn't close") }
+
+fn distance(a: Pose, b: Pose) -> F64 { max((a.tip - b.tip).length(), (a.elbow - b.elbow).length()) }
+
+test "a crank goes round, across both ends of the ground line" {
+  var mechanism = Mechanism(Lengths(100, 40, 110, 80), 60.0)
+  for expected in [160.0, 260.0, 360.0, 100.0] {
+    mechanism.turn(:counterclockwise, 100.0)
+    expect mechanism.degrees() == expected
+    expect (mechanism.drawn().tip - heading(expected) * 40.0).length() < 1e-5
+  }
+}
+
+test "a rocker stops at its dead point, and comes back in the same assembly" {
+  var mechanism = Mechanism(Lengths(80, 60, 55, 45), 30.0)
+  start = mechanism.drawn()
+  mechanism.turn(:counterclockwise, 170.0)
+  expect mechanism.degrees().is_near(90.0, 1e-9)
+  expect mechanism.blockage() == (Stop.dead_point, Direction.counterclockwise)
+  mechanism.turn(:clockwise, 60.0)
+  expect distance(mechanism.drawn(), start) < 1e-9 and mechanism.switch_count == 0
+}
+
+test "a parallelogram stays one if it's pushed through, and crosses if its elbow rebounds" {
+  var pushed = Mechanism(Lengths(100, 40, 100, 40), 90.0)
+  pushed.turn(:counterclockwise, 120.0)
+  expect pushed.blockage() == (Stop.change_point, Direction.counterclockwise)
+  var rebounded = copy pushed
+
+  pushed.push_through()
+  pushed.turn(:counterclockwise, 90.0)
+  expect pushed.drawn().elbow.y.is_near(-40.0, 1e-9) and pushed.last_switch == :change_point
+
+  rebounded.rebound()
+  rebounded.turn(:counterclockwise, 90.0)
+  expect rebounded.drawn().elbow.y > 0.0 and rebounded.last_switch is none
+}
+
+test "lengths that come apart and are put back leave the position as it was" {
+  lengths = Lengths(100, 40, 110, 80)
+  var mechanism = Mechanism(lengths, 250.0)
+  mechanism.reassemble()
+  start = mechanism.drawn()
+  mechanism.resize(Lengths(200, 10, 10, 10))
+  mechanism.turn(:clockwise, 30.0)
+  expect mechanism.pose() is none
+  mechanism.resize(lengths)
+  expect mechanism.drawn() == start
+}
+
+// With so few lengths to choose from, ties and borderline cases come up often.
+pub type Coarse = Int where 1 <= it <= 6
+
+pub fn coarse_lengths(sizes: (Coarse, Coarse, Coarse, Coarse)) -> Lengths {
+  Lengths(sizes.0 * 30, sizes.1 * 30, sizes.2 * 30, sizes.3 * 30)
+}
+
+type Move = turn(Direction, u8) | push_through | rebound
+
+test "no pin jumps, whatever is done at a stop" (
+  sizes: (Coarse, Coarse, Coarse, Coarse),
+  moves: List<Move>,
+) {
+  var mechanism = Mechanism(coarse_lengths(sizes), 45.0)
+  if mechanism.pose() is none { return }
+  for move in moves[..min(moves.size, 12)] {
+    before = mechanism.drawn()
+    match move {
+      :push_through => mechanism.push_through()
+      :rebound => mechanism.rebound()
+      :turn(direction, degrees) => {
+        creep(edit mechanism, direction, degrees)
+        continue
+      }
+    }
+
+    expect distance(before, mechanism.drawn()) < 1e-3
+  }
+}
+
+// Near a dead point, the elbow moves by the square root of the turn, so a small turn moves it far.
+fn creep(edit mechanism: Mechanism, direction: Direction, degrees: Int) {
+  for _ in 0..degrees * 2 {
+    before = mechanism.drawn()
+    mechanism.turn(direction, 0.5)
+    expect distance(before, mechanism.drawn()) < 45.0
+  }
+}
