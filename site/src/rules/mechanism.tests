@@ -80,11 +80,12 @@ test "no pin jumps, whatever is done at a stop" (
   }
 }
 
-// Near a dead point, the elbow moves by the square root of the turn, so a small turn moves it far.
+// Near a dead point, the elbow moves by the square root of the turn. With the worst of these
+// lengths, 180, 180, 180 and 150, a tenth of a degree rightly moves it 24 mm.
 fn creep(edit mechanism: Mechanism, direction: Direction, degrees: Int) {
-  for _ in 0..degrees * 2 {
+  for _ in 0..degrees * 10 {
     before = mechanism.drawn()
-    mechanism.turn(direction, 0.5)
-    expect distance(before, mechanism.drawn()) < 45.0
+    mechanism.turn(direction, 0.1)
+    expect distance(before, mechanism.drawn()) < 25.0
   }
 }
