@@ -1,0 +1,11 @@
+// The essay's chapters, and the frame that each one goes in.
+pub table Chapter | title: Str {
+  bars            | "Four bars and four pins"
+}
+
+pub view Section(chapter: Chapter, children: view()) {
+  <section id="chapter-{chapter.name}" aria-label={chapter.title}>
+    <h2><span>"{Int(chapter) + 1}"</span> " {chapter.title}"</h2>
+    children()
+  </section>
+}

@@ -1,0 +1,42 @@
+// Maps the mechanism's millimeters, with y up, to the picture's units, with y down.
+import ../rules/vector { Vector }
+
+pub const width = 640.0
+pub const height = 440.0
+
+// This leaves room for the links' labels.
+const margin = 52.0
+const closest_zoom = 3.4
+
+pub data Camera { center: Vector, zoom: F64 }
+
+// The closest view that has all of these points.
+pub fn Camera.fitting(points: [Vector]) -> Camera {
+  var low = points.first() else Vector {}
+  var high = low
+  for point in points {
+    low = Vector(min(low.x, point.x), min(low.y, point.y))
+    high = Vector(max(high.x, point.x), max(high.y, point.y))
+  }
+
+  across = (width - 2.0 * margin) / max(high.x - low.x, 1.0)
+  down = (height - 2.0 * margin) / max(high.y - low.y, 1.0)
+  Camera { center: (low + high) / 2.0, zoom: min(min(across, down), closest_zoom) }
+}
+
+pub fn Camera.place(self, point: Vector) -> Vector {
+  offset = (point - @center) * @zoom
+  Vector(width / 2.0 + offset.x, height / 2.0 - offset.y)
+}
+
+// An SVG path through the points.
+pub fn Camera.path(self, points: [Vector]) -> Text {
+  if points.is_empty() { "" } else { "M" + points.map(point => pair(@place(point))).join("L") }
+}
+
+pub fn pair(point: Vector) -> Text { "{point.x.to_fixed(2)} {point.y.to_fixed(2)}" }
+
+test "a tall shape fills the picture's height, the right way up" {
+  camera = Camera.fitting([Vector(0.0, -68.0), Vector(50.0, 100.0)])
+  expect camera.path([Vector(25.0, 100.0), Vector(0.0, -68.0)]) == "M320.00 52.00L270.00 388.00"
+}

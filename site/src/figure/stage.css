@@ -1,0 +1,2 @@
+.stage { position: relative; aspect-ratio: 640 / 440; container-type: inline-size; overflow: clip }
+svg { display: block; width: 100% }
