@@ -9,7 +9,7 @@ pub table Direction | sign: F64 {
   clockwise         | -1.0
 }
 
-pub type SwitchCause = dead_point | change_point | reassembled
+pub type SwitchCause = dead_point | change_point | reassembled | set_up
 
 pub type Mechanism {
   pub readonly lengths: Lengths,
@@ -105,6 +105,16 @@ pub fn Mechanism.resize(edit self, lengths: Lengths) {
   claim @assembly == old @assembly and @switch_count == old @switch_count
 
   @lengths = lengths
+}
+
+// Moves to one of the essay's examples. They're all right-handed, so this may be a switch too.
+pub fn Mechanism.set_up(edit self, lengths: Lengths, degrees: F64) {
+  claim @lengths == lengths and @assembly == :right
+  claim @switch_count == old @switch_count + (if old @assembly == :right { 0 } else { 1 })
+
+  example = Mechanism(lengths, degrees)
+  (@lengths, @half, @wanted_angle) = (lengths, example.half, example.wanted_angle)
+  if @assembly != :right { @switch(:set_up) }
 }
 
 // Takes the elbow apart, and pins it again on the other side of the diagonal.

@@ -2,8 +2,6 @@ import ./vector { heading }
 
 fn Mechanism.drawn(self) -> Pose { @pose() else panic("the loop doesn't close") }
 
-fn distance(a: Pose, b: Pose) -> F64 { max((a.tip - b.tip).length(), (a.elbow - b.elbow).length()) }
-
 test "a crank goes round, across both ends of the ground line" {
   var mechanism = Mechanism(Lengths(100, 40, 110, 80), 60.0)
   for expected in [160.0, 260.0, 360.0, 100.0] {
@@ -20,7 +18,7 @@ test "a rocker stops at its dead point, and comes back in the same assembly" {
   expect mechanism.degrees().is_near(90.0, 1e-9)
   expect mechanism.blockage() == (Stop.dead_point, Direction.counterclockwise)
   mechanism.turn(:clockwise, 60.0)
-  expect distance(mechanism.drawn(), start) < 1e-9 and mechanism.switch_count == 0
+  expect start.distance_to(mechanism.drawn()) < 1e-9 and mechanism.switch_count == 0
 }
 
 test "a parallelogram stays one if it's pushed through, and crosses if its elbow rebounds" {
@@ -76,7 +74,7 @@ test "no pin jumps, whatever is done at a stop" (
       }
     }
 
-    expect distance(before, mechanism.drawn()) < 1e-3
+    expect before.distance_to(mechanism.drawn()) < 1e-3
   }
 }
 
@@ -86,6 +84,6 @@ fn creep(edit mechanism: Mechanism, direction: Direction, degrees: Int) {
   for _ in 0..degrees * 10 {
     before = mechanism.drawn()
     mechanism.turn(direction, 0.1)
-    expect distance(before, mechanism.drawn()) < 25.0
+    expect before.distance_to(mechanism.drawn()) < 25.0
   }
 }

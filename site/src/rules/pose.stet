@@ -102,6 +102,11 @@ pub fn Pose.direction(self, link: Link) -> Vector {
   (end - start) / F64(@lengths.get(link))
 }
 
+// How far the pin that moves most has to go.
+pub fn Pose.distance_to(self, other: Pose) -> F64 {
+  max((@tip - other.tip).length(), (@elbow - other.elbow).length())
+}
+
 proof fn tip_fits(ground: F64, input: F64, diagonal: F64, axis: Vector) {
   require is_triangle(ground, input, diagonal), is_unit(axis)
   require triangle.aims_at_tip(ground, input, diagonal, axis)

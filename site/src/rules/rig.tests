@@ -1,0 +1,58 @@
+import ./lengths { moving_links }
+import ./motion
+
+const rocker = Lengths(80, 60, 55, 45)
+
+// Returns false if the motor stalls.
+fn Rig.run_for(edit self, seconds: Int, has_flywheel: Bool) -> Bool {
+  for _ in 0..seconds * 20 {
+    if not @run(0.05, has_flywheel) { return false }
+  }
+
+  true
+}
+
+test "with no flywheel, the motor stalls at a dead point, and backs away when it's started again" {
+  var rig = Rig(Mechanism(rocker, 0.0))
+  expect not rig.run_for(10, false)
+  expect rig.mechanism.degrees().is_near(90.0, 1e-9)
+  expect not rig.run_for(10, false)
+  expect rig.mechanism.degrees().is_near(270.0, 1e-9) and rig.mechanism.switch_count == 0
+}
+
+test "a hand that goes on past a stop leaves the input there, until it comes back" {
+  var rig = Rig(Mechanism(rocker, 0.0))
+  for degrees in [60.0, 120.0, 200.0, 280.0, 330.0] { rig.steer(degrees) }
+  expect rig.mechanism.degrees().is_near(90.0, 1e-9)
+  rig.steer(40.0)
+  expect rig.mechanism.degrees().is_near(40.0, 1e-9)
+}
+
+test "pushing through moves off the stop, and does nothing anywhere else" {
+  var rig = Rig(Mechanism(rocker, 0.0))
+  rig.turn(:counterclockwise, 100.0)
+  rig.push_through()
+  rig.push_through()
+  expect rig.mechanism.degrees().is_near(78.0, 1e-9) and rig.mechanism.switch_count == 1
+}
+
+fn expect_motor_shows_fates(lengths: Lengths) {
+  var rig = Rig(Mechanism(lengths, 45.0))
+  expect rig.run_for(16, true)
+  for link in moving_links {
+    expect rig.swings.has_spun(link) == (motion.fate(lengths, link) == :spins)
+  }
+}
+
+test "with a flywheel, the motor shows which links spin" (lengths: Lengths) {
+  if lengths.slack() > 0 and lengths.extremes() != lengths.middles() {
+    expect_motor_shows_fates(lengths)
+  }
+}
+
+test "the swings keep up where the tip all but hits the output's pivot" {
+  expect_motor_shows_fates(Lengths(199, 200, 200, 200))
+  expect_motor_shows_fates(Lengths(200, 199, 200, 200))
+  expect_motor_shows_fates(Lengths(200, 200, 199, 200))
+  expect_motor_shows_fates(Lengths(200, 200, 10, 10))
+}
