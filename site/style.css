@@ -13,10 +13,10 @@
   --faint: light-dark(#6b6457, #a8a091);
   --rule: light-dark(#e0d8c7, #3a3630);
 
-  --ground: light-dark(#666d78, #98a0ac);
-  --input: light-dark(#bd5808, #f59a45);
-  --coupler: light-dark(#2465b5, #6eaaf2);
-  --output: light-dark(#187a55, #52c497);
+  --ground-color: light-dark(#666d78, #98a0ac);
+  --input-color: light-dark(#bd5808, #f59a45);
+  --coupler-color: light-dark(#2465b5, #6eaaf2);
+  --output-color: light-dark(#187a55, #52c497);
   --pen: light-dark(#9333a8, #d98cea);
   --poor: light-dark(#cf2440, #ff6b81);
 }
@@ -24,10 +24,10 @@
 body { background: var(--paper); color: var(--ink) }
 
 /* Whatever belongs to a link takes its color from --link. */
-.link-ground { --link: var(--ground) }
-.link-input { --link: var(--input) }
-.link-coupler { --link: var(--coupler) }
-.link-output { --link: var(--output) }
+.link-ground { --link: var(--ground-color) }
+.link-input { --link: var(--input-color) }
+.link-coupler { --link: var(--coupler-color) }
+.link-output { --link: var(--output-color) }
 .link-pen { --link: var(--pen) }
 .link-poor { --link: var(--poor) }
 b[class*="link-"] { color: var(--link) }

@@ -1,5 +1,6 @@
 // Helpers with which page tests use one chapter, and read its drawing back.
 import test_tabs { BrowserTab, css, open_tab }
+import ./figure/camera
 import ./rules/lengths { Lengths, Link }
 import ./rules/vector { Vector }
 
@@ -12,6 +13,14 @@ pub fn Reader.texts(self, selector: Str) -> List<Text> { @tab.texts(@find(select
 pub fn Reader.text(self, selector: Str) -> Text { @texts(selector).join(" ") }
 pub fn Reader.count(self, selector: Str) -> Int { @tab.count(@find(selector)) }
 pub fn Reader.labeled(self, label: Str) -> Text { @find("[aria-label='{label}']") }
+
+pub fn Reader.button(self, text: Str) -> Text { css("{@scope} button", text: text) }
+pub fn Reader.click(self, text: Str) { @tab.click(@button(text)) }
+
+// Each press turns the input by 15 degrees.
+pub fn Reader.turn(self, direction: Str, presses: Int) {
+  for _ in 0..presses { @tab.click(@labeled("Turn {direction}")) }
+}
 
 pub fn Reader.attribute(self, selector: Str, name: Str) -> Text {
   @tab.attribute(@find(selector), name) else panic("{selector} has no {name}")
@@ -46,6 +55,18 @@ pub fn Reader.measure(self, selector: Str, ground: Int) -> List<Vector> {
 
 pub fn Reader.bar(self, link: Link, ground: Int) -> List<Vector> {
   @measure(".linkage .link-{link.name} .bar", ground)
+}
+
+// Where a point of the mechanism is on the stage, in pixels.
+pub fn Reader.pixels(self, point: Vector, ground: Int) -> Vector {
+  ruler = @points(".linkage .link-ground .bar")
+  units = ruler[0] + Vector(point.x, -point.y) * ((ruler[1].x - ruler[0].x) / F64(ground))
+  units * (@tab.bounding_box(@find(".stage")).width / camera.width)
+}
+
+pub fn Reader.move_to(self, point: Vector, ground: Int) {
+  pixels = @pixels(point, ground)
+  @tab.point_at(@find(".stage"), pixels.x, pixels.y)
 }
 
 pub fn is_at(point: Vector, x: F64, y: F64) -> Bool { (point - Vector(x, y)).length() < 0.1 }

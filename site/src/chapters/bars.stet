@@ -1,5 +1,6 @@
 // The first chapter names the links, and lets the reader stretch them.
-import ../figure/bench { bench }
+import ../figure/state { bench }
+import ../figure/controls { Controls }
 import ../figure/sliders { Sliders }
 import ../figure/stage { Stage }
 import ../rules/lengths { Lengths }
@@ -7,7 +8,7 @@ import ../rules/mechanism { Mechanism }
 import ./chapter { Section }
 
 pub view Bars() {
-  live rig = bench(Mechanism(Lengths(100, 40, 110, 80), 70.0))
+  live linkage = bench("bars", Mechanism(Lengths(100, 40, 110, 80), 70.0))
 
   <Section chapter={:bars}>
     <div class="prose">
@@ -19,8 +20,8 @@ pub view Bars() {
       </p>
     </div>
     <div class="figure">
-      <div><Stage bench={@rig}/></div>
-      <div class="panel"><Sliders bench={@rig}/></div>
+      <div><Stage bench={@linkage}/><Controls bench={@linkage}/></div>
+      <div class="panel"><Sliders bench={@linkage}/></div>
     </div>
   </Section>
 }

@@ -6,4 +6,4 @@ h2 {
   font: 600 clamp(1.6rem, 4vw, 2.15rem)/1.15 var(--font-heading);
 }
 
-h2 span { margin-right: 0.25em; color: var(--input) }
+h2 span { margin-right: 0.25em; color: var(--input-color) }

@@ -29,6 +29,19 @@ pub fn Camera.place(self, point: Vector) -> Vector {
   Vector(width / 2.0 + offset.x, height / 2.0 - offset.y)
 }
 
+// Eases toward another view, and arrives once the rest of the way is too short to see.
+pub fn Camera.toward(self, goal: Camera, seconds: F64) -> Camera {
+  pan = goal.center - @center
+  if pan.length() * @zoom < 0.5 and (goal.zoom / @zoom - 1.0).abs() < 0.002 { return goal }
+  share = 1.0 - (-seconds / 0.1).exp()
+  Camera { center: @center + pan * share, zoom: @zoom + (goal.zoom - @zoom) * share }
+}
+
+// How far a pointer has just moved, in millimeters. The event has to be the whole picture's.
+pub fn Camera.motion(self, event: PointerEvent) -> Vector {
+  Vector(event.dx, -event.dy) * (width / event.width / @zoom)
+}
+
 // An SVG path through the points.
 pub fn Camera.path(self, points: [Vector]) -> Text {
   if points.is_empty() { "" } else { "M" + points.map(point => pair(@place(point))).join("L") }

@@ -1,6 +1,6 @@
 // A slider for each link's length.
 import ../rules/lengths { Length, Link, max_length, min_length }
-import ./bench { bench }
+import ./state { bench }
 
 pub view Sliders(bench: bench, links: [Link] = Link.all) {
   <div class="sliders">

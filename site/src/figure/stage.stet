@@ -1,20 +1,94 @@
-// The picture of a bench's mechanism.
+// The picture of a bench's mechanism, which can be cranked and stretched by dragging.
+import ../rules/lengths { Link, nearest_length }
 import ../rules/pose { Pose }
 import ../rules/vector { Vector }
-import ./bench { bench }
+import ./assembly_badge { AssemblyBadge }
 import ./camera { Camera }
 import ./drawing
+import ./handles
 import ./no_loop { NoLoop }
+import ./state { bench, next_seconds }
 
-pub view Stage(bench: bench) {
-  live view_from = Camera.fitting(bench.circuit_poses.flat_map(pins))
+// What a pointer has hold of, and where it would be if nothing held it back.
+type Grip = crank(hand: Vector) | stretch(link: Link, length: F64, along: Vector)
 
-  <div class="stage">
+pub view Stage(bench: bench, can_stretch: Bool = true) {
+  live framing = Camera.fitting(bench.circuit_poses.flat_map(pins))
+  var view_from = @framing
+
+  // A press reaches a handle first, and then the stage, which follows that pointer from there on.
+  var pressed: Grip? = none
+  var held: (Int, Grip)? = none
+
+  task glide {
+    run while @view_from != @framing and bench.pose is not none
+
+    var last_frame = await Window.next_frame()
+    loop {
+      seconds = await next_seconds(edit last_frame)
+      @view_from = @view_from.toward(@framing, seconds)
+    }
+  }
+
+  fn take_hold(event: PointerEvent) {
+    grip = @pressed.take() else return
+    @held = (event.id, grip)
+    bench.stop_motor()
+  }
+
+  fn drag(event: PointerEvent) {
+    if @held is some((id, grip)) and id == event.id {
+      @held = (id, follow(grip, @view_from.motion(event)))
+    }
+  }
+
+  fn follow(grip: Grip, motion: Vector) -> Grip {
+    match grip {
+      :crank(hand) => {
+        bench.steer((hand + motion).degrees())
+        :crank(hand + motion)
+      }
+      :stretch(link, length, along) => {
+        // The tag is at the link's middle, which moves half as far as its end.
+        wanted = length + 2.0 * motion.dot(along)
+        bench.stretch(link, nearest_length(wanted))
+        :stretch(link, wanted, along)
+      }
+    }
+  }
+
+  fn let_go(event: PointerEvent) {
+    if @held is some((id, _)) and id == event.id { @held = none }
+  }
+
+  <div
+    class="stage"
+    class.held={@held is not none}
+    on.pointerdown={take_hold(event)}
+    on.pointermove={drag(event)}
+    on.pointerup={let_go(event)}
+    on.pointercancel={let_go(event)}
+  >
     if bench.pose is some(pose) {
       <svg viewBox="0 0 {camera.width} {camera.height}" role="img" aria-label="A four-bar linkage">
         <drawing.Grid camera={@view_from}/>
         <drawing.Linkage pose={pose} camera={@view_from}/>
       </svg>
+      <AssemblyBadge mechanism={bench.mechanism}/>
+      for link in Link.all {
+        <handles.LengthTag
+          pose={pose}
+          link={link}
+          view_from={@view_from}
+          can_stretch={can_stretch}
+          on.grab={@pressed = :stretch(link, F64(pose.lengths.get(link)), pose.direction(link))}
+        />
+      }
+      <handles.Crank
+        bench={bench}
+        at={@view_from.place(pose.tip)}
+        on.grab={@pressed = :crank(pose.tip)}
+      />
     } else {
       <NoLoop lengths={bench.lengths}/>
     }

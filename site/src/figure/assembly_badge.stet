@@ -1,0 +1,21 @@
+// Names the assembly that a mechanism is in, and announces each switch.
+import ../rules/mechanism { Mechanism, SwitchCause }
+
+table explain(cause: SwitchCause) -> Str {
+  :dead_point   => "went through a dead point"
+  :change_point => "went through a change point"
+  :reassembled  => "the elbow was pinned on the other side"
+  :set_up       => "a new example was set up"
+}
+
+pub view AssemblyBadge(mechanism: Mechanism) {
+  <div class="assembly" role="status">
+    // A new key restarts the flash.
+    <p key={mechanism.switch_count} class.switched={mechanism.last_switch is not none}>
+      <b>"In its {mechanism.assembly.title} assembly"</b>
+      if mechanism.last_switch is some(cause) {
+        <span>"Switch {mechanism.switch_count}: {explain(cause)}"</span>
+      }
+    </p>
+  </div>
+}

@@ -1,0 +1,95 @@
+// The controls under a stage, which turn the input and say what's stopping it.
+import icons { Icon }
+import ../rules/travel { Stop, inner_limit, outer_limit }
+import ./state { bench }
+
+const button_degrees = 15.0
+
+pub view Controls(bench: bench) {
+  live is_stuck = not bench.mechanism.can_move()
+  live has_stops =
+    [inner_limit(bench.lengths), outer_limit(bench.lengths)].any(limit => limit.stop is not none)
+
+  <div class="controls">
+    <div class="row">
+      <button
+        class="primary run"
+        disabled={@is_stuck}
+        on.click={if bench.is_running { bench.stop_motor() } else { bench.start_motor() }}
+      >
+        if bench.is_running {
+          <Icon name={icons.pause}/> "Pause"
+        } else {
+          <Icon name={icons.play}/> "Run"
+        }
+      </button>
+      <button
+        class="icon"
+        aria-label="Turn counterclockwise"
+        disabled={@is_stuck}
+        on.click={bench.turn(:counterclockwise, button_degrees)}
+      >
+        <Icon name={icons.rotate_ccw}/>
+      </button>
+      <button
+        class="icon"
+        aria-label="Turn clockwise"
+        disabled={@is_stuck}
+        on.click={bench.turn(:clockwise, button_degrees)}
+      >
+        <Icon name={icons.rotate_cw}/>
+      </button>
+      if bench.pose is not none {
+        <span class="angle">"Input at {whole_degrees(bench.mechanism.degrees())}°"</span>
+      }
+      if @has_stops and not @is_stuck {
+        <label class="end">
+          <input
+            type="checkbox"
+            role="switch"
+            checked={bench.has_flywheel}
+            on.change={bench.set_flywheel(checked)}
+          />
+          "Flywheel"
+        </label>
+      }
+    </div>
+    <div class="situation" role="status" tabindex="-1"><Situation bench={bench}/></div>
+  </div>
+}
+
+pub fn whole_degrees(degrees: F64) -> Int { degrees.round().to_int_clamped(0, 360) % 360 }
+
+view Situation(bench: bench) {
+  if bench.pose is none { return }
+  if not bench.mechanism.can_move() {
+    <p><b>"Jammed. "</b> "One link is as long as the other three together, so nothing can move."</p>
+  } else if not bench.is_running and bench.mechanism.blockage() is some((stop, _)) {
+    <Choice bench={bench} stop={stop}/>
+  } else {
+    <p class="hint">"Drag the ringed pin to turn the input by hand."</p>
+  }
+}
+
+view Choice(bench: bench, stop: Stop) {
+  match stop {
+    :dead_point => <p>
+      <b>"Dead point. "</b>
+      "The coupler and output are in line, so the input can go no further. Turn it back, or:"
+    </p>
+    :change_point => <p>
+      <b>"Change point. "</b>
+      "All four links are in line, and their lengths don't decide what comes next. You do:"
+    </p>
+  }
+  <div class="choices">
+    <button class="small" on.click={bench.push_through()}>
+      "Push through to {bench.mechanism.assembly.other().title}"
+    </button>
+    if bench.mechanism.can_rebound() {
+      <button class="small" on.click={bench.rebound()}>
+        "Go on {bench.mechanism.assembly.title}"
+      </button>
+    }
+  </div>
+}

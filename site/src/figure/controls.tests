@@ -1,0 +1,86 @@
+import test_tabs { wait }
+import ../reader { is_at, open_chapter }
+import ../rules/lengths { Lengths }
+
+with test_tabs
+
+// Its input stops at exactly 90 degrees each way, with its tip 100 mm from the output's pivot.
+const rocker = Lengths(80, 60, 55, 45)
+
+test "the buttons and the arrow keys turn the input, and the links keep their lengths" {
+  reader = open_chapter("bars")
+  reader.turn("counterclockwise", 1)
+  reader.tab.press_in(reader.labeled("Input angle"), "up")
+  expect reader.text(".angle") == "Input at 90°" and is_at(reader.bar(:input, 100)[1], 0.0, 40.0)
+  for _ in 0..12 {
+    reader.turn("clockwise", 1)
+    reader.expect_lengths(Lengths(100, 40, 110, 80))
+  }
+
+  expect reader.text(".angle") == "Input at 270°" and is_at(reader.bar(:input, 100)[1], 0.0, -40.0)
+}
+
+test "a dead point stops the input, and only pushing through changes the assembly" {
+  reader = open_chapter("bars")
+  reader.set_all(rocker)
+  reader.turn("counterclockwise", 5)
+  expect reader.text(".angle") == "Input at 90°" and reader.text(".situation b") == "Dead point."
+  expect is_at(reader.bar(:output, 80)[1], 44.0, 27.0)
+  reader.turn("clockwise", 6)
+  expect reader.texts(".assembly p > *") == ["In its right-hand assembly"]
+  expect reader.bar(:output, 80)[1].y > 0.0 and reader.count(".situation b") == 0
+
+  reader.turn("counterclockwise", 6)
+  reader.click("Push through to left-hand")
+  expect reader.texts(".assembly p > *")
+    == ["In its left-hand assembly", "Switch 1: went through a dead point"]
+  reader.expect_lengths(rocker)
+}
+
+test "a change point asks which way to go on" {
+  reader = open_chapter("bars")
+  reader.set_all(Lengths(100, 40, 100, 40))
+  reader.turn("counterclockwise", 9)
+  expect reader.text(".angle") == "Input at 180°" and reader.text(".situation b") == "Change point."
+  expect reader.texts(".choices button") == ["Push through to left-hand", "Go on right-hand"]
+  reader.click("Go on right-hand")
+  expect reader.text(".angle") == "Input at 192°" and reader.count(".switched") == 0
+  expect reader.bar(:output, 100)[1].y > 0.0
+}
+
+test "the motor stalls at a stop unless it has a flywheel, and then it announces each switch" {
+  reader = open_chapter("bars")
+  reader.set_all(rocker)
+  reader.click("Run")
+  wait(3s)
+  expect reader.text(".run") == "Run" and reader.text(".situation b") == "Dead point."
+  expect reader.count(".switched") == 0
+
+  reader.tab.click(reader.find("[role=switch]"))
+  reader.click("Run")
+  wait(1s)
+  expect reader.text(".switched span") == "Switch 1: went through a dead point"
+  wait(4s)
+  expect reader.texts(".switched > *")
+    == ["In its right-hand assembly", "Switch 2: went through a dead point"]
+}
+
+test "Pause holds the input still" {
+  reader = open_chapter("bars")
+  reader.click("Run")
+  wait(1s)
+  reader.click("Pause")
+  angle = reader.text(".angle")
+  wait(1s)
+  expect angle != "Input at 70°" and reader.text(".angle") == angle
+}
+
+test "a loop that's pulled flat while it runs jams, and one that's pulled apart can't be turned" {
+  reader = open_chapter("bars")
+  reader.click("Run")
+  reader.set_all(Lengths(150, 40, 60, 50))
+  wait(1s)
+  expect reader.text(".situation b") == "Jammed." and reader.tab.is_disabled(reader.find(".run"))
+  reader.set(:ground, 151)
+  expect reader.count(".angle") == 0 and reader.tab.is_disabled(reader.labeled("Turn clockwise"))
+}

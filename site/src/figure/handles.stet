@@ -1,0 +1,66 @@
+// The things on a stage that can be dragged. They're HTML on top of the picture, so they keep their
+// size on a phone, and a finger anywhere else still scrolls the page.
+import ../rules/lengths { Link }
+import ../rules/pose { Pose }
+import ../rules/vector { Vector }
+import ./camera { Camera }
+import ./controls { whole_degrees }
+import ./state { bench }
+
+const key_degrees = 5.0
+
+// Puts its element at a point of the picture.
+pub view Handle(at: Vector, children: view(), ...div) {
+  <div
+    class="handle"
+    style.left="{100.0 * at.x / camera.width}%"
+    style.top="{100.0 * at.y / camera.height}%"
+    ...
+  >
+    children()
+  </div>
+}
+
+pub view Crank(bench: bench, at: Vector, on.grab) {
+  degrees = whole_degrees(bench.mechanism.degrees())
+
+  <Handle
+    at={at}
+    class="ring crank link-input"
+    role="slider"
+    tabindex="0"
+    aria-label="Input angle"
+    aria-valuemin="0"
+    aria-valuemax="359"
+    aria-valuenow={degrees}
+    on.pointerdown={if event.button == 0 { on.grab() }}
+    on.keydown={
+      match event.key {
+        "ArrowUp" | "ArrowRight" => bench.turn(:counterclockwise, key_degrees)
+        "ArrowDown" | "ArrowLeft" => bench.turn(:clockwise, key_degrees)
+        else => return
+      }
+      event.prevent_default()
+    }
+  ></Handle>
+}
+
+// The sliders do the same job for a keyboard or a screen reader.
+pub view LengthTag(pose: Pose, link: Link, view_from: Camera, can_stretch: Bool, on.grab) {
+  <Handle
+    at={tag_position(pose, link, view_from)}
+    class="tag link-{link.name}"
+    class.stretchy={can_stretch}
+    aria-hidden="true"
+    on.pointerdown={if event.button == 0 and can_stretch { on.grab() }}
+  >
+    <span>"{link.name} "</span> "{pose.lengths.get(link)}"
+  </Handle>
+}
+
+// A tag sits beside the middle of its link, on the side that's usually outside the loop.
+fn tag_position(pose: Pose, link: Link, view_from: Camera) -> Vector {
+  (start, end) = pose.ends(link)
+  side = pose.direction(link).perpendicular() * (if link is :input | :coupler { 1.0 } else { -1.0 })
+  view_from.place((start + end) / 2.0) + Vector(side.x * 48.0, side.y * -25.0)
+}

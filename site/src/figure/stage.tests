@@ -1,0 +1,68 @@
+import test_tabs { wait }
+import ../reader { Reader, open_chapter }
+import ../rules/lengths { Lengths }
+import ../rules/vector { heading }
+
+with test_tabs
+
+fn Reader.grab(self, selector: Str) {
+  @tab.hover(@find(selector))
+  @tab.pointer_down()
+}
+
+test "the input follows a hand all the way round, and stays where it's let go" {
+  reader = open_chapter("bars")
+  reader.grab(".crank")
+  for degrees in [150, 240, 330, 45] {
+    reader.move_to(heading(F64(degrees)) * 42.0, 100)
+    expect reader.text(".angle") == "Input at {degrees}°"
+  }
+
+  reader.tab.pointer_up()
+  reader.move_to(heading(120.0) * 42.0, 100)
+  expect reader.text(".angle") == "Input at 45°"
+}
+
+test "taking hold of the input stops the motor" {
+  reader = open_chapter("bars")
+  reader.click("Run")
+  reader.grab(".crank")
+  expect reader.text(".run") == "Run"
+}
+
+test "a tag stretches its link, even until the loop comes apart and back again" {
+  reader = open_chapter("bars")
+  reader.set_all(Lengths(100, 40, 50, 30))
+  wait(2s)
+  start = reader.pixels(Vector(50.0, 0.0), 100)
+  step = reader.pixels(Vector(55.0, 0.0), 100).x - start.x
+  reader.tab.hover(reader.find(".tag.link-ground"))
+  (tag, stage) = (
+    reader.tab.bounding_box(reader.find(".tag.link-ground")),
+    reader.tab.bounding_box(reader.find(".stage")),
+  )
+  y = tag.y + tag.height / 2.0 - stage.y
+  reader.tab.pointer_down()
+  reader.tab.point_at(reader.find(".stage"), start.x + 3.0 * step, y)
+  expect reader.texts(".length")[0] == "130 mm" and reader.count(".no-loop") == 1
+  reader.tab.point_at(reader.find(".stage"), start.x + step, y)
+  reader.tab.pointer_up()
+  expect reader.texts(".length") == ["110 mm", "40 mm", "50 mm", "30 mm"]
+  reader.expect_lengths(Lengths(110, 40, 50, 30))
+}
+
+test "a second finger doesn't take the input from the first, and a canceled touch lets go" {
+  reader = open_chapter("bars")
+  stage = reader.find(".stage")
+  (tip, goal) =
+    (reader.pixels(heading(70.0) * 40.0, 100), reader.pixels(heading(135.0) * 40.0, 100))
+  reader.tab.finger_down(stage, tip.x, tip.y)
+  reader.tab.finger_down(stage, 500.0, 30.0, finger: 2)
+  reader.tab.finger_move(stage, 503.0, 32.0, finger: 2)
+  reader.tab.finger_up(finger: 2)
+  expect reader.text(".angle") == "Input at 70°"
+  reader.tab.finger_move(stage, goal.x, goal.y)
+  expect reader.text(".angle") == "Input at 135°"
+  reader.tab.cancel_touch()
+  expect reader.count(".held") == 0
+}
