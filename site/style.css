@@ -58,7 +58,18 @@ b[class*="link-"] { color: var(--link) }
 }
 
 .panel h3 { margin: 0; font: 600 1.35rem/1.2 var(--font-heading) }
-.panel p { margin: 0 }
+.panel p { margin: 0; font-size: 0.92rem; line-height: 1.45 }
+
+.panel h4 {
+  margin: 0 0 0.5rem;
+  color: var(--faint);
+  font: 600 0.72rem var(--font-sans);
+  letter-spacing: 0.07em;
+  text-transform: uppercase;
+}
+
+.chips { display: flex; flex-wrap: wrap; gap: 0.35rem }
+.chips [aria-pressed="true"] { background: var(--ink); color: var(--sheet) }
 
 @media (max-width: 54rem) {
   .figure { grid-template-columns: minmax(0, 1fr) }

@@ -24,3 +24,29 @@ test "lengths that can't form a loop get an explanation in place of the drawing"
   expect reader.count(".no-loop") == 0
   reader.expect_lengths(Lengths(50, 40, 160, 70))
 }
+
+// By the law of cosines, the output is 44.0 degrees from the ground at one end of its swing and
+// 112.4 at the other. The coupler's angle runs from 21.3 to 69.5.
+test "the dials show how far each link has swung, and start again for new lengths" {
+  reader = open_chapter("bars")
+  expect reader.texts(".dials dd") == ["0°", "0°", "0°"]
+  reader.turn("clockwise", 2)
+  reader.turn("counterclockwise", 3)
+  expect reader.texts(".dials dd")[0] == "45°"
+  reader.turn("counterclockwise", 21)
+  expect reader.texts(".dials dd") == ["Full turn", "48°", "68°"]
+  reader.set(:input, 41)
+  expect reader.texts(".dials dd") == ["0°", "0°", "0°"]
+}
+
+test "the examples do what their names say" {
+  reader = open_chapter("bars")
+  reader.click("Pulled taut")
+  expect reader.text(".situation b") == "Jammed."
+    and reader.text("[aria-pressed=true]") == "Pulled taut"
+  reader.click("Pulled apart")
+  expect reader.text(".no-loop h3") == "These links can't form a loop"
+  reader.click("A short ground")
+  reader.turn("clockwise", 24)
+  expect reader.texts(".dials dd") == ["Full turn", "Full turn", "Full turn"]
+}

@@ -1,6 +1,6 @@
 .sliders { display: grid; gap: 0.2rem }
 
-label {
+.slider {
   display: grid;
   grid-template-columns: 3.9rem minmax(0, 1fr) 3.7rem;
   align-items: center;
@@ -9,7 +9,7 @@ label {
 }
 
 span:first-child { color: var(--link); font-weight: 600 }
-.length { font-weight: 400; font-variant-numeric: tabular-nums; text-align: end; white-space: nowrap }
+.length { font-variant-numeric: tabular-nums; text-align: end; white-space: nowrap }
 
 /* Each slider looks like its link, and its thumb is the pin at the end. */
 input {
@@ -35,6 +35,7 @@ input::-webkit-slider-thumb {
   border: 5px solid var(--link);
   border-radius: 50%;
   background: var(--sheet);
+  box-shadow: none;
 }
 
 input::-moz-range-thumb {
@@ -44,4 +45,5 @@ input::-moz-range-thumb {
   border: 5px solid var(--link);
   border-radius: 50%;
   background: var(--sheet);
+  box-shadow: none;
 }

@@ -6,8 +6,8 @@ pub view Sliders(bench: bench, links: [Link] = Link.all) {
   <div class="sliders">
     for link in links {
       length = bench.lengths.get(link)
-      <label
-        class="link-{link.name}"
+      <div
+        class="slider link-{link.name}"
         style.--share="{F64(length - min_length) / F64(max_length - min_length)}"
       >
         <span>{link.title}</span>
@@ -20,7 +20,7 @@ pub view Sliders(bench: bench, links: [Link] = Link.all) {
           on.input={bench.stretch(link, value)}
         />
         <span class="length">"{length} mm"</span>
-      </label>
+      </div>
     }
   </div>
 }
