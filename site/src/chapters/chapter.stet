@@ -1,6 +1,7 @@
 // The essay's chapters, and the frame that each one goes in.
 pub table Chapter | title: Str {
   bars            | "Four bars and four pins"
+  assemblies      | "Two ways to close the loop"
 }
 
 pub view Section(chapter: Chapter, children: view()) {

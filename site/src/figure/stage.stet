@@ -12,8 +12,14 @@ import ./state { bench, next_seconds }
 // What a pointer has hold of, and where it would be if nothing held it back.
 type Grip = crank(hand: Vector) | stretch(link: Link, length: F64, along: Vector)
 
-pub view Stage(bench: bench, can_stretch: Bool = true) {
-  live framing = Camera.fitting(bench.circuit_poses.flat_map(pins))
+// A chapter can draw `behind` the linkage, and have the camera keep more points in view.
+pub view Stage(
+  bench: bench,
+  can_stretch: Bool = true,
+  also_in_view: [Vector] = [],
+  behind: view(Pose, Camera) = view(_, _) {},
+) {
+  live framing = Camera.fitting(bench.circuit_poses.flat_map(pins) + also_in_view)
   var view_from = @framing
 
   // A press reaches a handle first, and then the stage, which follows that pointer from there on.
@@ -72,6 +78,7 @@ pub view Stage(bench: bench, can_stretch: Bool = true) {
     if bench.pose is some(pose) {
       <svg viewBox="0 0 {camera.width} {camera.height}" role="img" aria-label="A four-bar linkage">
         <drawing.Grid camera={@view_from}/>
+        behind(pose, @view_from)
         <drawing.Linkage pose={pose} camera={@view_from}/>
       </svg>
       <AssemblyBadge mechanism={bench.mechanism}/>

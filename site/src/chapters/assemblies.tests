@@ -1,0 +1,56 @@
+import test_tabs
+import ../reader { Reader, is_at, open_chapter }
+
+with test_tabs
+
+// A rectangle of 80 by 60 mm. Its elbow's mirror image in the diagonal is at (22.4, -16.8).
+fn open_rectangle() -> Reader {
+  reader = open_chapter("assemblies")
+  reader.set_all(Lengths(80, 60, 80, 60))
+  for _ in 0..4 { reader.tab.press_in(reader.labeled("Input angle"), "up") }
+  reader
+}
+
+test "pinning the elbow on the other side swaps the linkage with its pale twin, and says so" {
+  reader = open_rectangle()
+  expect is_at(reader.bar(:coupler, 80)[1], 80.0, 60.0)
+  expect is_at(reader.measure(".twin.link-coupler", 80)[1], 22.4, -16.8)
+  reader.click("Pin the elbow on the other side")
+  expect is_at(reader.bar(:coupler, 80)[1], 22.4, -16.8)
+  expect is_at(reader.measure(".twin.link-output", 80)[1], 80.0, 60.0)
+  expect reader.texts(".switched > *")
+    == ["In its left-hand assembly", "Switch 1: the elbow was pinned on the other side"]
+}
+
+test "the assembly survives being pulled apart, and an example that changes it says so" {
+  reader = open_rectangle()
+  reader.click("Pin the elbow on the other side")
+  reader.set_all(Lengths(200, 10, 10, 10))
+  expect reader.tab.is_disabled(reader.button("Pin the elbow on the other side"))
+  reader.set_all(Lengths(80, 60, 80, 60))
+  expect is_at(reader.bar(:coupler, 80)[1], 22.4, -16.8)
+  reader.click("Dead points")
+  expect reader.texts(".switched > *")
+    == ["In its right-hand assembly", "Switch 2: a new example was set up"]
+}
+
+test "each example meets the stop that it's named for" {
+  reader = open_chapter("assemblies")
+  for (title, stop) in [
+    ("They never meet", ""), ("Dead points", "Dead point."), ("Change points", "Change point."),
+  ] {
+    reader.click(title)
+    reader.turn("counterclockwise", 24)
+    expect reader.text(".situation b") == stop
+  }
+}
+
+test "starting this motor stops the one in another chapter" {
+  bars = open_chapter("bars")
+  assemblies = Reader { ..bars, scope: "#chapter-assemblies" }
+  bars.click("Run")
+  assemblies.click("Run")
+  expect (bars.text(".run"), assemblies.text(".run")) == ("Run", "Pause")
+  bars.turn("clockwise", 1)
+  expect assemblies.text(".run") == "Pause"
+}
