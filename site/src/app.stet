@@ -1,10 +1,12 @@
 // An essay on the four-bar linkage.
 import ./chapters/assemblies { Assemblies }
 import ./chapters/bars { Bars }
+import ./chapters/guess { Guess }
 
 view Page() {
   <main class="essay">
     <Bars/>
     <Assemblies/>
+    <Guess/>
   </main>
 }

@@ -5,8 +5,9 @@ import ./state { bench }
 
 const button_degrees = 15.0
 
-pub view Controls(bench: bench) {
-  live is_stuck = not bench.mechanism.can_move()
+// While they're locked, the controls give no hint of how the linkage will move.
+pub view Controls(bench: bench, is_locked: Bool = false) {
+  live is_stuck = is_locked or not bench.mechanism.can_move()
   live has_stops =
     [inner_limit(bench.lengths), outer_limit(bench.lengths)].any(limit => limit.stop is not none)
 
@@ -54,7 +55,13 @@ pub view Controls(bench: bench) {
         </label>
       }
     </div>
-    <div class="situation" role="status" tabindex="-1"><Situation bench={bench}/></div>
+    <div class="situation" role="status" tabindex="-1">
+      if is_locked {
+        <p class="hint">"Lock in a guess to free the crank."</p>
+      } else {
+        <Situation bench={bench}/>
+      }
+    </div>
   </div>
 }
 

@@ -15,6 +15,7 @@ type Grip = crank(hand: Vector) | stretch(link: Link, length: F64, along: Vector
 // A chapter can draw `behind` the linkage, and have the camera keep more points in view.
 pub view Stage(
   bench: bench,
+  can_crank: Bool = true,
   can_stretch: Bool = true,
   also_in_view: [Vector] = [],
   behind: view(Pose, Camera) = view(_, _) {},
@@ -57,7 +58,7 @@ pub view Stage(
       :stretch(link, length, along) => {
         // The tag is at the link's middle, which moves half as far as its end.
         wanted = length + 2.0 * motion.dot(along)
-        bench.stretch(link, nearest_length(wanted))
+        if can_stretch { bench.stretch(link, nearest_length(wanted)) }
         :stretch(link, wanted, along)
       }
     }
@@ -91,11 +92,13 @@ pub view Stage(
           on.grab={@pressed = :stretch(link, F64(pose.lengths.get(link)), pose.direction(link))}
         />
       }
-      <handles.Crank
-        bench={bench}
-        at={@view_from.place(pose.tip)}
-        on.grab={@pressed = :crank(pose.tip)}
-      />
+      if can_crank {
+        <handles.Crank
+          bench={bench}
+          at={@view_from.place(pose.tip)}
+          on.grab={@pressed = :crank(pose.tip)}
+        />
+      }
     } else {
       <NoLoop lengths={bench.lengths}/>
     }

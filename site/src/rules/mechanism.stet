@@ -110,11 +110,14 @@ pub fn Mechanism.resize(edit self, lengths: Lengths) {
 // Moves to one of the essay's examples. They're all right-handed, so this may be a switch too.
 pub fn Mechanism.set_up(edit self, lengths: Lengths, degrees: F64) {
   claim @lengths == lengths and @assembly == :right
-  claim @switch_count == old @switch_count + (if old @assembly == :right { 0 } else { 1 })
+  claim @last_switch == if old @assembly == :right { none } else { some(SwitchCause.set_up) }
 
   example = Mechanism(lengths, degrees)
-  (@lengths, @half, @wanted_angle) = (lengths, example.half, example.wanted_angle)
-  if @assembly != :right { @switch(:set_up) }
+  if @assembly == :right {
+    self = example
+  } else {
+    self = Mechanism { ..example, switch_count: @switch_count + 1, last_switch: :set_up }
+  }
 }
 
 // Takes the elbow apart, and pins it again on the other side of the diagonal.

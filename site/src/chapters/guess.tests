@@ -1,0 +1,90 @@
+import test_tabs { css, wait }
+import ../reader { Reader, open_chapter }
+
+with test_tabs
+
+fn Reader.pick(self, link: Str, fate: Str) {
+  @tab.click(css("{@scope} .picker.link-{link} button", text: fate))
+}
+
+fn Reader.commit(self, input: Str, coupler: Str, output: Str) {
+  @pick("input", input)
+  @pick("coupler", coupler)
+  @pick("output", output)
+  @click("Lock in my guess")
+}
+
+test "the crank is locked until all three guesses are in, and the lengths are locked after that" {
+  reader = open_chapter("guess")
+  reader.pick("input", "Rocks")
+  reader.pick("coupler", "Rocks")
+  expect reader.tab.is_disabled(reader.button("Lock in my guess"))
+  expect reader.tab.is_disabled(reader.find(".run")) and reader.count(".crank") == 0
+  expect reader.count(".stretchy") == 4 and reader.count(".slider") == 4
+
+  reader.commit("Spins", "Rocks", "Jams")
+  expect reader.tab.is_enabled(reader.find(".run")) and reader.count(".crank") == 1
+  expect reader.count(".stretchy") == 0 and reader.count(".slider") == 0
+  expect reader.texts(".marks li")
+    == ["You say the input spins.", "You say the coupler rocks.", "You say the output jams."]
+  expect reader.count(".verdict") == 0
+}
+
+test "a guess is marked against the lengths that the reader chose, and cranking agrees" {
+  reader = open_chapter("guess")
+  reader.set_all(Lengths(110, 80, 100, 40))
+  reader.commit("Spins", "Rocks", "Rocks")
+  reader.tab.set_frame_rate(20)
+  reader.click("Run")
+  wait(8s)
+  expect reader.texts(".dials dd").map(text => text == "Full turn") == [false, false, true]
+  reader.click("Show the answer")
+  expect reader.texts(".marks li")
+    == ["No, the input rocks.", "Yes, the coupler rocks.", "No, the output spins."]
+  expect reader.text(".verdict h3") == "Rocker-crank"
+    and reader.texts(".sum b") == ["150 mm", "180 mm"]
+  expect reader.text(".score span") == "0 of 1 right"
+
+  reader.click("Next linkage")
+  expect reader.text(".score b") == "Linkage 2" and reader.text(".run") == "Run"
+  expect reader.count(".picker [aria-pressed=true]") == 0
+}
+
+test "there's nothing to guess about links that can't form a loop" {
+  reader = open_chapter("guess")
+  for link in ["input", "coupler", "output"] { reader.pick(link, "Jams") }
+  reader.set_all(Lengths(200, 20, 20, 20))
+  expect reader.tab.is_disabled(reader.button("Lock in my guess")) and reader.count(".no-loop") == 1
+}
+
+test "a double click doesn't give the answer away" {
+  reader = open_chapter("guess")
+  for link in ["input", "coupler", "output"] { reader.pick(link, "Rocks") }
+  reader.tab.double_click(reader.find(".advance"))
+  expect reader.text(".advance") == "Show the answer"
+}
+
+test "the right answers to the set puzzles score in full, and random puzzles follow" {
+  reader = open_chapter("guess")
+  answers = [
+    ("Spins", "Rocks", "Rocks"),
+    ("Rocks", "Rocks", "Rocks"),
+    ("Spins", "Spins", "Spins"),
+    ("Rocks", "Spins", "Rocks"),
+    ("Rocks", "Rocks", "Spins"),
+    ("Jams", "Jams", "Jams"),
+    ("Rocks", "Rocks", "Rocks"),
+    ("Spins", "Rocks", "Rocks"),
+  ]
+
+  for (input, coupler, output) in answers {
+    reader.commit(input, coupler, output)
+    reader.click("Show the answer")
+    reader.click("Next linkage")
+  }
+
+  expect reader.texts(".score > *") == ["Linkage 9", "8 of 8 right"]
+  reader.commit("Jams", "Jams", "Jams")
+  reader.click("Show the answer")
+  expect reader.text(".score span") == "8 of 9 right"
+}
