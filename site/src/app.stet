@@ -1,6 +1,7 @@
 // An essay on the four-bar linkage.
 import ./chapters/assemblies { Assemblies }
 import ./chapters/bars { Bars }
+import ./chapters/curves { Curves }
 import ./chapters/guess { Guess }
 
 view Page() {
@@ -8,5 +9,6 @@ view Page() {
     <Bars/>
     <Assemblies/>
     <Guess/>
+    <Curves/>
   </main>
 }

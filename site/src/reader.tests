@@ -64,6 +64,13 @@ pub fn Reader.pixels(self, point: Vector, ground: Int) -> Vector {
   units * (@tab.bounding_box(@find(".stage")).width / camera.width)
 }
 
+// This first scrolls the whole picture into the window, so that a drag can go anywhere in it.
+pub fn Reader.grab(self, selector: Str) {
+  @tab.hover(@find(".controls"))
+  @tab.hover(@find(selector))
+  @tab.pointer_down()
+}
+
 pub fn Reader.move_to(self, point: Vector, ground: Int) {
   pixels = @pixels(point, ground)
   @tab.point_at(@find(".stage"), pixels.x, pixels.y)

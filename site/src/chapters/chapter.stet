@@ -3,6 +3,7 @@ pub table Chapter | title: Str {
   bars            | "Four bars and four pins"
   assemblies      | "Two ways to close the loop"
   guess           | "Spin, rock or jam?"
+  curves          | "A pen on the coupler"
 }
 
 pub view Section(chapter: Chapter, children: view()) {

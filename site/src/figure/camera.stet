@@ -6,12 +6,11 @@ pub const height = 440.0
 
 // This leaves room for the links' labels.
 const margin = 52.0
-const closest_zoom = 3.4
 
 pub data Camera { center: Vector, zoom: F64 }
 
 // The closest view that has all of these points.
-pub fn Camera.fitting(points: [Vector]) -> Camera {
+pub fn Camera.fitting(points: [Vector], closest: F64 = 3.4) -> Camera {
   var low = points.first() else Vector {}
   var high = low
   for point in points {
@@ -21,7 +20,7 @@ pub fn Camera.fitting(points: [Vector]) -> Camera {
 
   across = (width - 2.0 * margin) / max(high.x - low.x, 1.0)
   down = (height - 2.0 * margin) / max(high.y - low.y, 1.0)
-  Camera { center: (low + high) / 2.0, zoom: min(min(across, down), closest_zoom) }
+  Camera { center: (low + high) / 2.0, zoom: min(min(across, down), closest) }
 }
 
 pub fn Camera.place(self, point: Vector) -> Vector {

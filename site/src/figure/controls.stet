@@ -74,7 +74,7 @@ view Situation(bench: bench) {
   } else if not bench.is_running and bench.mechanism.blockage() is some((stop, _)) {
     <Choice bench={bench} stop={stop}/>
   } else {
-    <p class="hint">"Drag the ringed pin to turn the input by hand."</p>
+    <p class="hint">"Drag the orange ring to turn the input by hand."</p>
   }
 }
 

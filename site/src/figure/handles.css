@@ -20,6 +20,8 @@
 
 .ring:hover::after { scale: 1.15 }
 
+.nib { background: radial-gradient(circle, var(--link) 5px, transparent 6px) }
+
 .tag {
   padding: 0.1em 0.55em;
   border-radius: 1em;

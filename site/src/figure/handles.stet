@@ -10,7 +10,7 @@ import ./state { bench }
 const key_degrees = 5.0
 
 // Puts its element at a point of the picture.
-pub view Handle(at: Vector, children: view(), ...div) {
+view Handle(at: Vector, children: view(), ...div) {
   <div
     class="handle"
     style.left="{100.0 * at.x / camera.width}%"
@@ -45,7 +45,16 @@ pub view Crank(bench: bench, at: Vector, on.grab) {
   ></Handle>
 }
 
-// The sliders do the same job for a keyboard or a screen reader.
+// The pen and the tags are only for a pointer, since sliders do the same jobs for a keyboard.
+pub view Nib(at: Vector, on.grab) {
+  <Handle
+    at={at}
+    class="ring nib link-pen"
+    aria-hidden="true"
+    on.pointerdown={if event.button == 0 { on.grab() }}
+  ></Handle>
+}
+
 pub view LengthTag(pose: Pose, link: Link, view_from: Camera, can_stretch: Bool, on.grab) {
   <Handle
     at={tag_position(pose, link, view_from)}

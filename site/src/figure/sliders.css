@@ -1,5 +1,3 @@
-.sliders { display: grid; gap: 0.2rem }
-
 .slider {
   display: grid;
   grid-template-columns: 3.9rem minmax(0, 1fr) 3.7rem;

@@ -1,26 +1,43 @@
-// A slider for each link's length.
-import ../rules/lengths { Length, Link, max_length, min_length }
+// Sliders that look like the links that they stretch.
+import ../rules/lengths { Link, max_length, min_length, nearest_length }
 import ./state { bench }
 
 pub view Sliders(bench: bench, links: [Link] = Link.all) {
-  <div class="sliders">
+  <div>
     for link in links {
-      length = bench.lengths.get(link)
-      <div
-        class="slider link-{link.name}"
-        style.--share="{F64(length - min_length) / F64(max_length - min_length)}"
-      >
-        <span>{link.title}</span>
-        <input
-          type="range"
-          aria-label="{link.title} length"
-          min={min_length}
-          max={max_length}
-          value={length}
-          on.input={bench.stretch(link, value)}
-        />
-        <span class="length">"{length} mm"</span>
-      </div>
+      <Slider
+        class="link-{link.name}"
+        title={link.title}
+        label="{link.title} length"
+        range={(min_length, max_length)}
+        unit=" mm"
+        amount={bench.lengths.get(link)}
+        on.slide={bench.stretch(link, nearest_length(F64(value)))}
+      />
     }
+  </div>
+}
+
+pub view Slider(
+  title: Str,
+  label: Str,
+  range: (Int, Int),
+  unit: Str,
+  amount: Int,
+  on.slide: Int,
+  ...div,
+) {
+  (least, most) = range
+  <div class="slider" style.--share="{F64(amount - least) / F64(most - least)}" ...>
+    <span>{title}</span>
+    <input
+      type="range"
+      aria-label={label}
+      min={least}
+      max={most}
+      value={amount}
+      on.input={on.slide(value)}
+    />
+    <span class="length">"{amount}{unit}"</span>
   </div>
 }

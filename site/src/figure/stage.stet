@@ -1,34 +1,43 @@
 // The picture of a bench's mechanism, which can be cranked and stretched by dragging.
 import ../rules/lengths { Link, nearest_length }
+import ../rules/pen { Pen }
 import ../rules/pose { Pose }
 import ../rules/vector { Vector }
 import ./assembly_badge { AssemblyBadge }
 import ./camera { Camera }
 import ./drawing
 import ./handles
+import ./ink { Ink }
 import ./no_loop { NoLoop }
 import ./state { bench, next_seconds }
 
 // What a pointer has hold of, and where it would be if nothing held it back.
-type Grip = crank(hand: Vector) | stretch(link: Link, length: F64, along: Vector)
+type Grip =
+  | crank(hand: Vector)
+  | stretch(link: Link, length: F64, along: Vector)
+  | nib(hand: Vector)
 
 // A chapter can draw `behind` the linkage, and have the camera keep more points in view.
 pub view Stage(
   bench: bench,
   can_crank: Bool = true,
   can_stretch: Bool = true,
+  pen: Pen? = none,
+  on.move_pen: Pen,
   also_in_view: [Vector] = [],
   behind: view(Pose, Camera) = view(_, _) {},
 ) {
-  live framing = Camera.fitting(bench.circuit_poses.flat_map(pins) + also_in_view)
+  live curve = pen?.curve(bench.circuit_poses) else []
+  live framing = Camera.fitting(bench.circuit_poses.flat_map(pins) + @curve + also_in_view)
   var view_from = @framing
 
   // A press reaches a handle first, and then the stage, which follows that pointer from there on.
   var pressed: Grip? = none
   var held: (Int, Grip)? = none
 
+  // The camera waits while the pen is dragged, so that the pen stays under the pointer.
   task glide {
-    run while @view_from != @framing and bench.pose is not none
+    run while @view_from != @framing and bench.pose is not none and @held is not some((_, :nib(_)))
 
     var last_frame = await Window.next_frame()
     loop {
@@ -61,6 +70,10 @@ pub view Stage(
         if can_stretch { bench.stretch(link, nearest_length(wanted)) }
         :stretch(link, wanted, along)
       }
+      :nib(hand) => {
+        if bench.pose is some(pose) { on.move_pen(Pen.nearest(pose, hand + motion)) }
+        :nib(hand + motion)
+      }
     }
   }
 
@@ -80,6 +93,9 @@ pub view Stage(
       <svg viewBox="0 0 {camera.width} {camera.height}" role="img" aria-label="A four-bar linkage">
         <drawing.Grid camera={@view_from}/>
         behind(pose, @view_from)
+        if pen is some(held_pen) {
+          <Ink bench={bench} pen={held_pen} pose={pose} view_from={@view_from}/>
+        }
         <drawing.Linkage pose={pose} camera={@view_from}/>
       </svg>
       <AssemblyBadge mechanism={bench.mechanism}/>
@@ -91,6 +107,9 @@ pub view Stage(
           can_stretch={can_stretch}
           on.grab={@pressed = :stretch(link, F64(pose.lengths.get(link)), pose.direction(link))}
         />
+      }
+      if pen?.point(pose) is some(nib) {
+        <handles.Nib at={@view_from.place(nib)} on.grab={@pressed = :nib(nib)}/>
       }
       if can_crank {
         <handles.Crank

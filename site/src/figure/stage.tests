@@ -1,14 +1,9 @@
 import test_tabs { wait }
-import ../reader { Reader, open_chapter }
+import ../reader { open_chapter }
 import ../rules/lengths { Lengths }
 import ../rules/vector { heading }
 
 with test_tabs
-
-fn Reader.grab(self, selector: Str) {
-  @tab.hover(@find(selector))
-  @tab.pointer_down()
-}
 
 test "the input follows a hand all the way round, and stays where it's let go" {
   reader = open_chapter("bars")
