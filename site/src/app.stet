@@ -3,6 +3,7 @@ import ./chapters/assemblies { Assemblies }
 import ./chapters/bars { Bars }
 import ./chapters/curves { Curves }
 import ./chapters/guess { Guess }
+import ./chapters/pushing { Pushing }
 
 view Page() {
   <main class="essay">
@@ -10,5 +11,6 @@ view Page() {
     <Assemblies/>
     <Guess/>
     <Curves/>
+    <Pushing/>
   </main>
 }

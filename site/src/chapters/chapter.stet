@@ -4,6 +4,7 @@ pub table Chapter | title: Str {
   assemblies      | "Two ways to close the loop"
   guess           | "Spin, rock or jam?"
   curves          | "A pen on the coupler"
+  pushing         | "Where the push is wasted"
 }
 
 pub view Section(chapter: Chapter, children: view()) {

@@ -38,7 +38,8 @@ pub view Curves() {
         "The input and the output can only draw circles. The coupler is the interesting one, since it "
         "slides and turns at once. Widen it into a plate, push a " <b class="link-pen">"pen"</b>
         " through it, and turn the crank. Then drag the pen somewhere else, and watch the curve grow "
-        "points and loops."
+        "points and loops. The " <b class="link-poor">"red stretches"</b> " are where the linkage "
+        "strains, which is the next chapter's subject."
       </p>
     </div>
     <div class="figure">

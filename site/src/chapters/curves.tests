@@ -54,3 +54,12 @@ test "the pen can be dragged to another place on the coupler" {
   reader.tab.pointer_up()
   expect reader.texts(".link-pen .length") == ["100%", "-25%"]
 }
+
+// The elbow is at 40 degrees when the diagonal is 58.9 mm, and never opens as far as 140.
+test "the curve is shaded where force passes poorly" {
+  reader = open_chapter("curves")
+  reader.tab.type(reader.labeled("Pen across"), "0")
+  reader.tab.type(reader.labeled("Pen along"), "0")
+  diagonals = reader.measure(".strain", 100).map(tip => (tip - Vector(100.0, 0.0)).length())
+  expect diagonals.all(length => length < 58.9) and diagonals.any(length => length > 57.5)
+}

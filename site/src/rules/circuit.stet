@@ -5,7 +5,7 @@ import ./mechanism { Mechanism }
 import ./pose { Assembly, Half, Pose }
 import ./travel { Stop, diagonal_at, inner_limit, outer_limit }
 
-const steps_per_leg = 90
+const steps_per_leg = 180
 
 // The part of the motion between the input's two limits, on one side of the ground line.
 data Leg { half: Half, assembly: Assembly }

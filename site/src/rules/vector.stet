@@ -21,3 +21,12 @@ pub fn turn_between(from: F64, to: F64) -> F64 { (to - from + 180.0).floor_mod(3
 
 expect turn_between(350.0, 10.0) == 20.0
 expect turn_between(-170.0, 170.0) == -20.0
+
+// Points along an arc, at most two degrees apart.
+pub fn arc(center: Vector, radius: F64, from: F64, to: F64) -> List<Vector> {
+  steps = ((to - from).abs() / 2.0).ceil().to_int_clamped(1, 180)
+  List.filled_by(
+    steps + 1,
+    i => center + heading(from + (to - from) * F64(i) / F64(steps)) * radius,
+  )
+}
