@@ -32,6 +32,14 @@ body { background: var(--paper); color: var(--ink) }
 .link-poor { --link: var(--poor) }
 b[class*="link-"] { color: var(--link) }
 
+/* On the map, a type takes its color from the link that spins. */
+.kind-crank_rocker { --kind: color-mix(in srgb, var(--input-color) 42%, var(--sheet)) }
+.kind-rocker_crank { --kind: color-mix(in srgb, var(--output-color) 38%, var(--sheet)) }
+.kind-double_rocker { --kind: color-mix(in srgb, var(--coupler-color) 36%, var(--sheet)) }
+.kind-double_crank { --kind: color-mix(in srgb, var(--pen) 32%, var(--sheet)) }
+.kind-triple_rocker { --kind: light-dark(#f3e5b3, #46402a) }
+.kind-no_loop { --kind: color-mix(in srgb, var(--ground-color) 50%, var(--sheet)) }
+
 .essay { max-width: 70rem; margin: 0 auto; padding: 0 clamp(0.75rem, 3vw, 2rem) 4rem }
 
 .prose { max-width: 41rem; margin: 0 auto; font: 1.19rem/1.6 var(--font-heading) }

@@ -3,6 +3,7 @@ import ./chapters/assemblies { Assemblies }
 import ./chapters/bars { Bars }
 import ./chapters/curves { Curves }
 import ./chapters/guess { Guess }
+import ./chapters/mapping { Mapping }
 import ./chapters/pushing { Pushing }
 
 view Page() {
@@ -12,5 +13,6 @@ view Page() {
     <Guess/>
     <Curves/>
     <Pushing/>
+    <Mapping/>
   </main>
 }

@@ -76,9 +76,10 @@ pub view Assemblies() {
   </Section>
 }
 
-fn twin_of(take mechanism: Mechanism) -> Pose? {
-  mechanism.reassemble()
-  mechanism.pose()
+fn twin_of(mechanism: Mechanism) -> Pose? {
+  var twin = copy mechanism
+  twin.reassemble()
+  twin.pose()
 }
 
 view Construction(pose: Pose, twin: Pose, view_from: Camera) {

@@ -5,6 +5,7 @@ pub table Chapter | title: Str {
   guess           | "Spin, rock or jam?"
   curves          | "A pen on the coupler"
   pushing         | "Where the push is wasted"
+  mapping         | "A map of motions"
 }
 
 pub view Section(chapter: Chapter, children: view()) {

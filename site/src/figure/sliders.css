@@ -19,7 +19,7 @@ input {
   padding: 0;
   border: 0;
   background:
-    radial-gradient(circle, var(--link) 5.5px, transparent 6px) 0 50% / 12px 12px no-repeat,
+    radial-gradient(circle, var(--link) 5px, transparent 5.5px) 0 50% / 11px 11px no-repeat,
     linear-gradient(var(--link) 0 0) 6px 50% / calc(var(--end) - 6px) 11px no-repeat,
     linear-gradient(var(--rule) 0 0) 0 50% / 100% 2px no-repeat;
   box-shadow: none;
