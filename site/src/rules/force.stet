@@ -9,13 +9,21 @@ import ./vector { Vector, heading }
 pub const least_good_angle = 40.0
 
 pub fn transmission_angle(pose: Pose) -> F64 {
-  angle_for(pose.lengths, (pose.output_pivot() - pose.tip).length())
+  corner_angle(pose.lengths.coupler, pose.lengths.output, (pose.output_pivot() - pose.tip).length())
 }
 
-fn angle_for(lengths: Lengths, diagonal: F64) -> F64 {
-  (coupler, output) = (F64(lengths.coupler), F64(lengths.output))
-  cosine = (coupler * coupler + output * output - diagonal * diagonal) / (2.0 * coupler * output)
+// The angle between two sides of a triangle, by the law of cosines.
+pub fn corner_angle(first: Int, second: Int, opposite: F64) -> F64 {
+  cosine = (F64(first * first + second * second) - opposite * opposite) / F64(2 * first * second)
   cosine.clamp(-1.0, 1.0).acos().to_degrees()
+}
+
+// The least and the greatest transmission angle that a linkage meets.
+pub fn angle_range(lengths: Lengths) -> (F64, F64) {
+  (
+    corner_angle(lengths.coupler, lengths.output, F64(shortest_diagonal(lengths))),
+    corner_angle(lengths.coupler, lengths.output, F64(longest_diagonal(lengths))),
+  )
 }
 
 // An angle of 150 degrees is as bad as one of 30.
@@ -25,8 +33,7 @@ pub fn is_poor(pose: Pose) -> Bool { from_in_line(transmission_angle(pose)) < le
 
 // The nearest that the coupler and the output ever come to being in line.
 pub fn worst_angle(lengths: Lengths) -> F64 {
-  narrowest = angle_for(lengths, F64(shortest_diagonal(lengths)))
-  widest = angle_for(lengths, F64(longest_diagonal(lengths)))
+  (narrowest, widest) = angle_range(lengths)
   min(from_in_line(narrowest), from_in_line(widest))
 }
 

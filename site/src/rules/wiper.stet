@@ -1,0 +1,81 @@
+// The wiper's design brief, how a linkage measures up to it, and what to change next.
+import ./force { least_good_angle }
+import ./lengths { Lengths, Link, min_length, moving_links, nearest_length }
+import ./motion
+
+pub const sweep_tolerance = 1.0
+
+// The ground is the distance between the motor and the wiper's shaft, which the vehicle fixes.
+pub table Job | title: Str | sweep: F64 | start: Lengths {
+  tractor     | "Tractor"  | 60.0       | Lengths(120, 22, 100, 80)
+  van         | "Van"      | 80.0       | Lengths(140, 60, 100, 65)
+  car         | "Car"      | 90.0       | Lengths(160, 40, 110, 120)
+}
+
+// Both angles are in the tenths of a degree that the page shows, so that it never shows a number
+// that seems to disagree with its mark.
+pub data Performance { sweep: F64, worst_angle: F64 }
+
+// Only a crank-rocker can be a wiper. Any other stalls, spins its blade or may switch assemblies.
+pub fn measure(lengths: Lengths) -> Performance? {
+  claim (result is not none) == (motion.classify(lengths) == :crank_rocker)
+
+  if motion.classify(lengths) != :crank_rocker { return none }
+
+  // The output turns back where the input and the coupler are in line, stretched out or folded.
+  far = force.corner_angle(lengths.ground, lengths.output, F64(lengths.coupler + lengths.input))
+  near = force.corner_angle(lengths.ground, lengths.output, F64(lengths.coupler - lengths.input))
+  Performance {
+    sweep: (far - near).round_to(1),
+    worst_angle: (force.worst_angle(lengths) * 10.0).floor() / 10.0,
+  }
+}
+
+pub fn Performance.covers(self, job: Job) -> Bool { (@sweep - job.sweep).abs() <= sweep_tolerance }
+pub fn Performance.pushes_well(self) -> Bool { @worst_angle >= least_good_angle }
+
+pub fn is_accepted(job: Job, lengths: Lengths) -> Bool {
+  // No design is accepted whose motor would stall, or whose blade would go right round.
+  claim if result {
+    motion.fate(lengths, :input) == :spins and motion.fate(lengths, :output) == :rocks
+  }
+
+  measure(lengths) is some(performance) and performance.covers(job) and performance.pushes_well()
+}
+
+// Some accepted designs for each job, which are found when the page is built.
+const designs: List<List<Lengths>> = Job.all.map(find_balanced_designs)
+
+// Where coupler² + output² = ground² + input², the transmission angle strays equally far each side
+// of 90 degrees. That leaves the most room for a wide sweep, so only those designs are tried.
+fn find_balanced_designs(job: Job) -> List<Lengths> {
+  var found = List<Lengths>()
+  ground = job.start.ground
+  for input in min_length..ground {
+    for output in input..ground {
+      coupler = nearest_length(F64(ground * ground + input * input - output * output).sqrt())
+      lengths = Lengths(ground, input, coupler, output)
+      if is_accepted(job, lengths) { found.push(lengths) }
+    }
+  }
+
+  found
+}
+
+fn change(from: Lengths, to: Lengths, link: Link) -> Int { to.get(link) - from.get(link) }
+
+// The one of those designs that takes the fewest millimeters of change to reach.
+pub fn nearest_design(job: Job, lengths: Lengths) -> Lengths {
+  designs[Int(job)].min_by(design => moving_links.sum(link => change(lengths, design, link).abs()))
+    else panic("every job has a design")
+}
+
+pub data Hint { link: Link, is_too_short: Bool }
+
+// Rules of thumb can lead round in circles, so a hint points toward a design that's known to work.
+pub fn hint(job: Job, lengths: Lengths) -> Hint? {
+  if is_accepted(job, lengths) { return none }
+  design = nearest_design(job, lengths)
+  link = try moving_links.max_by(each => change(lengths, design, each).abs())
+  Hint { link, is_too_short: change(lengths, design, link) > 0 }
+}
