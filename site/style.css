@@ -79,8 +79,24 @@ b[class*="link-"] { color: var(--link) }
 .chips { display: flex; flex-wrap: wrap; gap: 0.35rem }
 .chips [aria-pressed="true"] { background: var(--ink); color: var(--sheet) }
 
+/* A paired figure has a second picture beside the machine, and its panel below them both. */
+.paired { grid-template-columns: minmax(0, 5fr) minmax(0, 6fr) }
+.paired .machine { border-left: 1px solid var(--rule) }
+
+.paired .panel {
+  display: grid;
+  grid-column: 1 / -1;
+  grid-template-columns: var(--columns, 1fr 1fr 1.35fr);
+  align-items: start;
+  gap: 1rem 2rem;
+  border-top: 1px solid var(--rule);
+  border-left: 0;
+}
+
 @media (max-width: 54rem) {
-  .figure { grid-template-columns: minmax(0, 1fr) }
+  .paired .picture { justify-self: center; width: min(100%, 30rem) }
+  .paired .machine { order: 1; border-top: 1px solid var(--rule); border-left: 0 }
+  .figure, .paired .panel { grid-template-columns: minmax(0, 1fr) }
   .panel { padding: 1rem; border-left: 0; border-top: 1px solid var(--rule) }
   .prose { font-size: 1.1rem }
 }

@@ -5,6 +5,7 @@ import ./chapters/curves { Curves }
 import ./chapters/guess { Guess }
 import ./chapters/mapping { Mapping }
 import ./chapters/pushing { Pushing }
+import ./chapters/tuning { Tuning }
 
 view Page() {
   <main class="essay">
@@ -14,5 +15,6 @@ view Page() {
     <Curves/>
     <Pushing/>
     <Mapping/>
+    <Tuning/>
   </main>
 }

@@ -6,6 +6,7 @@ pub table Chapter | title: Str {
   curves          | "A pen on the coupler"
   pushing         | "Where the push is wasted"
   mapping         | "A map of motions"
+  tuning          | "Tune a wiper"
 }
 
 pub view Section(chapter: Chapter, children: view()) {

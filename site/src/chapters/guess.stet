@@ -62,7 +62,11 @@ pub view Guess() {
     </div>
     <div class="figure">
       <div>
-        <Stage bench={@linkage} can_stretch={@is_guessing} can_crank={not @is_guessing}/>
+        <Stage
+          bench={@linkage}
+          stretchy={Link.all.filter(_ => @is_guessing)}
+          can_crank={not @is_guessing}
+        />
         <Controls bench={@linkage} is_locked={@is_guessing}/>
       </div>
       <div class="panel">

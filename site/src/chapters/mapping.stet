@@ -59,15 +59,15 @@ pub view Mapping() {
         <b class="link-coupler">"coupler"</b> ", and five live on the borders themselves."
       </p>
     </div>
-    <div class="figure atlas">
-      <div class="chart">
+    <div class="figure paired">
+      <div class="picture">
         <TypeMap lengths={@linkage.lengths} found={@found} on.pick={@linkage.resize(value)}/>
       </div>
       <div class="machine">
         <Stage bench={@linkage}/>
         <Controls bench={@linkage}/>
       </div>
-      <div class="panel below">
+      <div class="panel">
         <Sliders bench={@linkage}/>
         <Verdict lengths={@linkage.lengths}/>
         <Legend

@@ -21,7 +21,7 @@ type Grip =
 pub view Stage(
   bench: bench,
   can_crank: Bool = true,
-  can_stretch: Bool = true,
+  stretchy: [Link] = Link.all,
   pen: Pen? = none,
   on.move_pen: Pen,
   also_in_view: [Vector] = [],
@@ -67,7 +67,7 @@ pub view Stage(
       :stretch(link, length, along) => {
         // The tag is at the link's middle, which moves half as far as its end.
         wanted = length + 2.0 * motion.dot(along)
-        if can_stretch { bench.stretch(link, nearest_length(wanted)) }
+        if stretchy.has(link) { bench.stretch(link, nearest_length(wanted)) }
         :stretch(link, wanted, along)
       }
       :nib(hand) => {
@@ -104,7 +104,7 @@ pub view Stage(
           pose={pose}
           link={link}
           view_from={@view_from}
-          can_stretch={can_stretch}
+          can_stretch={stretchy.has(link)}
           on.grab={@pressed = :stretch(link, F64(pose.lengths.get(link)), pose.direction(link))}
         />
       }

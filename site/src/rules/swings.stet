@@ -33,4 +33,10 @@ pub fn Swings.degrees(self, link: Link) -> F64 {
   min(swing.most - swing.least, 360.0)
 }
 
+// The angle that's halfway through the link's swing.
+pub fn Swings.middle(self, link: Link) -> F64 {
+  swing = @by_link.get(link) else return 0.0
+  (swing.least + swing.most) / 2.0
+}
+
 pub fn Swings.has_spun(self, link: Link) -> Bool { @degrees(link) > 359.999 }

@@ -1,0 +1,91 @@
+import test_tabs
+import ../reader { Reader, open_chapter }
+import ../rules/vector { Vector }
+
+with test_tabs
+
+fn Reader.design(self, input: Int, coupler: Int, output: Int) {
+  @set(:input, input)
+  @set(:coupler, coupler)
+  @set(:output, output)
+}
+
+fn Reader.open_job(self, number: Int) { @tab.click(@find("[role=tab]:nth-child({number})")) }
+
+// The angles from the wiper's shaft, which is at (220, 338), to the points of a path.
+fn Reader.angles(self, selector: Str) -> List<F64> {
+  @points(selector).map(point => Vector(point.x - 220.0, 338.0 - point.y).degrees())
+}
+
+fn spans(angles: [F64], sweep: F64, tolerance: F64) -> Bool {
+  (angles.min() else 0.0).is_near(90.0 - sweep / 2.0, tolerance)
+    and (angles.max() else 0.0).is_near(90.0 + sweep / 2.0, tolerance)
+}
+
+// By the law of cosines, 34, 96 and 69 mm sweep 59.81 degrees, and the elbow's worst is 42.68.
+test "the brief, the clear glass and the blade all show the design's sweep" {
+  reader = open_chapter("tuning")
+  reader.design(34, 96, 69)
+  expect reader.texts(".brief b") == ["Crank-rocker", "59.8°", "42.6°"]
+    and reader.count(".met") == 3
+  expect spans(reader.angles(".wiped"), 59.81, 0.02) and spans(reader.angles(".wanted"), 60.0, 0.02)
+
+  var blades = List<F64>()
+  for _ in 0..24 {
+    reader.turn("clockwise", 1)
+    blades.extend(reader.angles(".blade"))
+  }
+
+  expect spans(blades, 59.81, 0.3)
+}
+
+test "each line of the brief can fail by itself" {
+  reader = open_chapter("tuning")
+  reader.design(22, 100, 80)
+  expect reader.texts(".brief li:not(.met) b") == ["32.1°"]
+  reader.design(48, 120, 103)
+  expect reader.texts(".brief li:not(.met) b") == ["36.6°"]
+  reader.design(70, 100, 80)
+  expect reader.texts(".brief li:not(.met) b") == ["Triple-rocker", "–", "–"]
+  reader.design(10, 20, 30)
+  expect reader.texts(".brief b")[0] == "No loop" and reader.count(".blade") == 0
+  expect reader.count(".done") == 0 and reader.count(".advice h3") == 0
+}
+
+test "each vehicle keeps its design, and is done only while that passes" {
+  reader = open_chapter("tuning")
+  expect reader.texts(".stretchy") == ["input 22", "coupler 100", "output 80"]
+  reader.design(34, 96, 69)
+  reader.click("On to the van")
+  reader.design(44, 129, 69)
+  reader.click("On to the car")
+  expect reader.count(".done") == 2 and spans(reader.angles(".wanted"), 90.0, 0.02)
+  reader.design(41, 155, 58)
+  expect reader.text(".advice h3") == "Three clear windshields"
+
+  reader.open_job(1)
+  reader.expect_lengths(Lengths(120, 34, 96, 69))
+  reader.set(:input, 30)
+  expect reader.count(".done") == 2 and reader.count(".advice h3") == 0
+}
+
+test "hints come only when they're asked for, and a design is shown after that" {
+  reader = open_chapter("tuning")
+  reader.design(15, 103, 70)
+  expect reader.count(".advice .hint") == 0
+  reader.click("Give me hints")
+  expect reader.text(".advice .hint") == "Try a longer input."
+
+  // On the way to these lengths, it passes through a design that works.
+  reader.design(35, 150, 70)
+  expect reader.text(".advice .hint") == "Try a shorter coupler."
+  reader.click("Show me a design")
+  expect reader.count(".met") == 3 and reader.text(".advice h3") == "That's a wiper"
+}
+
+test "turning the crank wipes the drops off the glass" {
+  reader = open_chapter("tuning")
+  expect reader.count(".drop[r='0']") == 0
+  reader.turn("counterclockwise", 6)
+  expect reader.count(".drop[r='0']") > 0
+}
