@@ -4,11 +4,13 @@ import ./chapters/bars { Bars }
 import ./chapters/curves { Curves }
 import ./chapters/guess { Guess }
 import ./chapters/mapping { Mapping }
+import ./chapters/opening { Opening }
 import ./chapters/pushing { Pushing }
 import ./chapters/tuning { Tuning }
 
 view Page() {
   <main class="essay">
+    <Opening/>
     <Bars/>
     <Assemblies/>
     <Guess/>

@@ -4,13 +4,13 @@ import ../rules/vector { Vector }
 pub const width = 640.0
 pub const height = 440.0
 
-// This leaves room for the links' labels.
-const margin = 52.0
+// This margin leaves room for the links' labels.
+pub const label_room = 52.0
 
 pub data Camera { center: Vector, zoom: F64 }
 
 // The closest view that has all of these points.
-pub fn Camera.fitting(points: [Vector], closest: F64 = 3.4) -> Camera {
+pub fn Camera.fitting(points: [Vector], closest: F64 = 3.4, margin: F64 = label_room) -> Camera {
   var low = points.first() else Vector {}
   var high = low
   for point in points {

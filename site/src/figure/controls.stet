@@ -13,17 +13,7 @@ pub view Controls(bench: bench, is_locked: Bool = false) {
 
   <div class="controls">
     <div class="row">
-      <button
-        class="primary run"
-        disabled={@is_stuck}
-        on.click={if bench.is_running { bench.stop_motor() } else { bench.start_motor() }}
-      >
-        if bench.is_running {
-          <Icon name={icons.pause}/> "Pause"
-        } else {
-          <Icon name={icons.play}/> "Run"
-        }
-      </button>
+      <RunButton bench={bench} class="primary" disabled={@is_stuck}/>
       <button
         class="icon"
         aria-label="Turn counterclockwise"
@@ -63,6 +53,17 @@ pub view Controls(bench: bench, is_locked: Bool = false) {
       }
     </div>
   </div>
+}
+
+pub view RunButton(bench: bench, ...button) {
+  <button
+    class="run"
+    on.click={if bench.is_running { bench.stop_motor() } else { bench.start_motor() }}
+    ...
+  >
+    <Icon name={if bench.is_running { icons.pause } else { icons.play }}/>
+    if bench.is_running { "Pause" } else { "Run" }
+  </button>
 }
 
 pub fn whole_degrees(degrees: F64) -> Int { degrees.round().to_int_clamped(0, 360) % 360 }

@@ -17,9 +17,11 @@ type Grip =
   | stretch(link: Link, length: F64, along: Vector)
   | nib(hand: Vector)
 
-// A chapter can draw `behind` the linkage, and have the camera keep more points in view.
+// A chapter can draw `behind` the linkage, and have the camera keep more points in view. A bare
+// stage has no grid or labels, so it suits only a linkage that can't switch assemblies.
 pub view Stage(
   bench: bench,
+  is_bare: Bool = false,
   can_crank: Bool = true,
   stretchy: [Link] = Link.all,
   pen: Pen? = none,
@@ -28,7 +30,8 @@ pub view Stage(
   behind: view(Pose, Camera) = view(_, _) {},
 ) {
   live curve = pen?.curve(bench.circuit_poses) else []
-  live framing = Camera.fitting(bench.circuit_poses.flat_map(pins) + @curve + also_in_view)
+  live in_view = bench.circuit_poses.flat_map(pins) + @curve + also_in_view
+  live framing = Camera.fitting(@in_view, margin: if is_bare { 14.0 } else { camera.label_room })
   var view_from = @framing
 
   // A press reaches a handle first, and then the stage, which follows that pointer from there on.
@@ -91,22 +94,24 @@ pub view Stage(
   >
     if bench.pose is some(pose) {
       <svg viewBox="0 0 {camera.width} {camera.height}" role="img" aria-label="A four-bar linkage">
-        <drawing.Grid camera={@view_from}/>
+        if not is_bare { <drawing.Grid camera={@view_from}/> }
         behind(pose, @view_from)
         if pen is some(held_pen) {
           <Ink bench={bench} pen={held_pen} pose={pose} view_from={@view_from}/>
         }
         <drawing.Linkage pose={pose} camera={@view_from}/>
       </svg>
-      <AssemblyBadge mechanism={bench.mechanism}/>
-      for link in Link.all {
-        <handles.LengthTag
-          pose={pose}
-          link={link}
-          view_from={@view_from}
-          can_stretch={stretchy.has(link)}
-          on.grab={@pressed = :stretch(link, F64(pose.lengths.get(link)), pose.direction(link))}
-        />
+      if not is_bare {
+        <AssemblyBadge mechanism={bench.mechanism}/>
+        for link in Link.all {
+          <handles.LengthTag
+            pose={pose}
+            link={link}
+            view_from={@view_from}
+            can_stretch={stretchy.has(link)}
+            on.grab={@pressed = :stretch(link, F64(pose.lengths.get(link)), pose.direction(link))}
+          />
+        }
       }
       if pen?.point(pose) is some(nib) {
         <handles.Nib at={@view_from.place(nib)} on.grab={@pressed = :nib(nib)}/>
