@@ -1,6 +1,6 @@
 .picture { padding: 0.5rem 1rem }
 .done { color: var(--output-color); stroke-width: 3 }
-.panel { --columns: 1.15fr 1.25fr 0.9fr }
+.panel { --columns: 1.35fr 1.2fr 0.8fr }
 
 .brief { margin: 0; padding: 0; font-size: 0.9rem; list-style: none }
 .brief li { display: flex; align-items: center; gap: 0.45rem; min-height: 1.9rem; margin: 0; color: var(--poor) }

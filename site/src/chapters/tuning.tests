@@ -89,3 +89,12 @@ test "turning the crank wipes the drops off the glass" {
   reader.turn("counterclockwise", 6)
   expect reader.count(".drop[r='0']") > 0
 }
+
+test "the buttons beside a slider move it by a millimeter, and stop at its ends" {
+  reader = open_chapter("tuning")
+  reader.tab.click(reader.labeled("Output length: more"))
+  reader.set(:input, 11)
+  reader.tab.click(reader.labeled("Input length: less"))
+  expect reader.texts(".length") == ["10 mm", "100 mm", "81 mm"]
+  expect reader.tab.is_disabled(reader.labeled("Input length: less"))
+}

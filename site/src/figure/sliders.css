@@ -1,19 +1,20 @@
-.slider {
-  display: grid;
-  grid-template-columns: 3.9rem minmax(0, 1fr) 3.7rem;
-  align-items: center;
-  gap: 0.4rem;
-  font-size: 0.9rem;
-}
+.slider { display: flex; align-items: center; font-size: 0.9rem; container-type: inline-size }
+span:first-child { flex: 0 0 4.1rem; color: var(--link); font-weight: 600 }
+.length { flex: 0 0 3.9rem; font-variant-numeric: tabular-nums; text-align: end; white-space: nowrap }
 
-span:first-child { color: var(--link); font-weight: 600 }
-.length { font-variant-numeric: tabular-nums; text-align: end; white-space: nowrap }
+/* A finger can't place a slider to the millimeter, so it gets buttons wherever they fit. */
+button { display: none; flex: none; width: 1.8rem; min-width: 0; height: 1.9rem; min-height: 0; padding: 0 }
+
+@container (min-width: 18.5rem) {
+  button { display: inline-flex }
+}
 
 /* Each slider looks like its link, and its thumb is the pin at the end. */
 input {
   --end: calc(9px + var(--share) * (100% - 18px));
   appearance: none;
-  width: 100%;
+  flex: 1;
+  width: 0;
   height: 1.9rem;
   margin: 0;
   padding: 0;

@@ -1,4 +1,5 @@
 // Sliders that look like the links that they stretch.
+import icons { Icon }
 import ../rules/lengths { Link, max_length, min_length, nearest_length }
 import ./state { bench }
 
@@ -39,5 +40,21 @@ pub view Slider(
       on.input={on.slide(value)}
     />
     <span class="length">"{amount}{unit}"</span>
+    <button
+      class="ghost icon"
+      aria-label="{label}: less"
+      disabled={amount == least}
+      on.click={on.slide(amount - 1)}
+    >
+      <Icon name={icons.minus}/>
+    </button>
+    <button
+      class="ghost icon"
+      aria-label="{label}: more"
+      disabled={amount == most}
+      on.click={on.slide(amount + 1)}
+    >
+      <Icon name={icons.plus}/>
+    </button>
   </div>
 }
