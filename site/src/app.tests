@@ -1,5 +1,5 @@
 import test_tabs { css, open_blank_tab, open_tab, wait }
-import ./reader { Reader }
+import ./reader { Reader, open_chapter }
 import ./rules/lengths { Lengths }
 
 with test_tabs
@@ -38,6 +38,25 @@ test "the essay fits a phone" {
   for i in 2..=8 {
     expect not tab.overflows_horizontally(css("main > :nth-child({i}) .figure"))
   }
+}
+
+test "on a phone, a slider stays under the finger as the loop stalls, jams and comes apart" {
+  reader = open_chapter("bars")
+  reader.tab.resize(360, 740)
+  var heights = Set<Int>()
+  for lengths in [
+    Lengths(100, 40, 110, 80), Lengths(100, 90, 40, 40), Lengths(150, 40, 60, 50),
+    Lengths(200, 40, 60, 50),
+  ] {
+    reader.set_all(lengths)
+    heights.add(
+      reader.tab.bounding_box(reader.find(".figure > div:first-child")).height
+        .round()
+        .to_int_clamped()
+    )
+  }
+
+  expect heights.size == 1
 }
 
 test "random use never breaks the page" {

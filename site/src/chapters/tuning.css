@@ -1,4 +1,4 @@
-.picture { padding: 0.5rem 1rem }
+.picture { position: relative; padding: 0.5rem 1rem }
 .done { color: var(--output-color); stroke-width: 3 }
 .panel { --columns: 1.35fr 1.2fr 0.8fr }
 
@@ -11,3 +11,10 @@
 .advice { min-height: 7rem }
 .advice h3 { margin-bottom: 0.3rem; color: var(--output-color) }
 .advice button { margin-top: 0.5rem }
+
+/* On a phone, the machine and its controls are out of sight of the windshield. */
+.nearby { display: none; position: absolute; bottom: 0.5rem; left: 1rem }
+
+@media (max-width: 54rem) {
+  .nearby { display: block }
+}

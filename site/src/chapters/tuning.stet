@@ -1,7 +1,7 @@
 // The last chapter, in which the reader tunes a wiper for each of three vehicles.
 import icons { Icon }
 import widgets/tabs
-import ../figure/controls { Controls }
+import ../figure/controls { Controls, RunButton }
 import ../figure/shading { Shading }
 import ../figure/sliders { Sliders }
 import ../figure/stage { Stage }
@@ -66,6 +66,7 @@ pub view Tuning() {
           }
         </tabs.Tabs>
         <tabs.Panel id="jobs"><Windshield bench={@linkage} wanted_sweep={@job.sweep}/></tabs.Panel>
+        <div class="nearby"><RunButton bench={@linkage} disabled={not @linkage.mechanism.can_move()}/></div>
       </div>
       <div class="machine">
         <Stage bench={@linkage} stretchy={moving_links}>

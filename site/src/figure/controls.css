@@ -25,6 +25,6 @@ b { color: var(--poor) }
 }
 
 @media (max-width: 30rem) {
-  .situation { min-height: 5.8rem }
-  .angle { order: 1; width: 100%; margin: 0 }
+  .situation { min-height: 5.3rem; font-size: 0.85rem }
+  .angle { display: none }
 }
