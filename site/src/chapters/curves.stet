@@ -30,6 +30,7 @@ pub view Curves() {
   fn choose(shape: Shape) {
     @linkage.set_up(shape.lengths, shape.degrees)
     @nib = shape.pen
+    @linkage.start_motor()
   }
 
   <Section chapter={:curves}>
@@ -88,7 +89,7 @@ pub view Curves() {
         "Watt used a nearly straight stretch of one to guide a piston, and said that he was prouder of "
         "that than of anything else he'd invented. The " <em>"Straight"</em> " example here is "
         "Chebyshev's. For half of each turn, its pen keeps within half a millimeter of a true line "
-        "that's 160 mm long."
+        "that's 160 millimeters long."
       </p>
     </div>
   </Section>

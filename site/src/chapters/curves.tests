@@ -29,7 +29,6 @@ test "the dotted curve follows the assembly, and ink from other lengths is wiped
   reader = open_chapter("curves")
   reader.click("Infinity")
   reader.tab.set_frame_rate(20)
-  reader.click("Run")
   wait(5s)
   reader.click("Pause")
 

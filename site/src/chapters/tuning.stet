@@ -66,7 +66,9 @@ pub view Tuning() {
           }
         </tabs.Tabs>
         <tabs.Panel id="jobs"><Windshield bench={@linkage} wanted_sweep={@job.sweep}/></tabs.Panel>
-        <div class="nearby"><RunButton bench={@linkage} disabled={not @linkage.mechanism.can_move()}/></div>
+        <div class="nearby">
+          <RunButton bench={@linkage} disabled={not @linkage.mechanism.can_move()}/>
+        </div>
       </div>
       <div class="machine">
         <Stage bench={@linkage} stretchy={moving_links}>

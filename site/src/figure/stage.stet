@@ -7,7 +7,7 @@ import ./assembly_badge { AssemblyBadge }
 import ./camera { Camera }
 import ./drawing
 import ./handles
-import ./ink { Ink }
+import ./ink { Ink, Plate }
 import ./no_loop { NoLoop }
 import ./state { bench, next_seconds }
 
@@ -29,9 +29,11 @@ pub view Stage(
   also_in_view: [Vector] = [],
   behind: view(Pose, Camera) = view(_, _) {},
 ) {
+  // The links' tags would hide a pen's curve.
+  live has_tags = not is_bare and pen is none
   live curve = pen?.curve(bench.circuit_poses) else []
   live in_view = bench.circuit_poses.flat_map(pins) + @curve + also_in_view
-  live framing = Camera.fitting(@in_view, margin: if is_bare { 14.0 } else { camera.label_room })
+  live framing = Camera.fitting(@in_view, margin: if @has_tags { camera.label_room } else { 24.0 })
   var view_from = @framing
 
   // A press reaches a handle first, and then the stage, which follows that pointer from there on.
@@ -64,7 +66,7 @@ pub view Stage(
   fn follow(grip: Grip, motion: Vector) -> Grip {
     match grip {
       :crank(hand) => {
-        bench.steer((hand + motion).degrees())
+        if can_crank { bench.steer((hand + motion).degrees()) }
         :crank(hand + motion)
       }
       :stretch(link, length, along) => {
@@ -96,22 +98,24 @@ pub view Stage(
       <svg viewBox="0 0 {camera.width} {camera.height}" role="img" aria-label="A four-bar linkage">
         if not is_bare { <drawing.Grid camera={@view_from}/> }
         behind(pose, @view_from)
-        if pen is some(held_pen) {
-          <Ink bench={bench} pen={held_pen} pose={pose} view_from={@view_from}/>
+        if pen is some(fitted) {
+          <Plate pen={fitted} pose={pose} view_from={@view_from}/>
         }
         <drawing.Linkage pose={pose} camera={@view_from}/>
-      </svg>
-      if not is_bare {
-        <AssemblyBadge mechanism={bench.mechanism}/>
-        for link in Link.all {
-          <handles.LengthTag
-            pose={pose}
-            link={link}
-            view_from={@view_from}
-            can_stretch={stretchy.has(link)}
-            on.grab={@pressed = :stretch(link, F64(pose.lengths.get(link)), pose.direction(link))}
-          />
+        if pen is some(fitted) {
+          <Ink bench={bench} pen={fitted} pose={pose} view_from={@view_from}/>
         }
+      </svg>
+      if not is_bare { <AssemblyBadge mechanism={bench.mechanism}/> }
+      for link in Link.all {
+        if not @has_tags { continue }
+        <handles.LengthTag
+          pose={pose}
+          link={link}
+          view_from={@view_from}
+          can_stretch={stretchy.has(link)}
+          on.grab={@pressed = :stretch(link, F64(pose.lengths.get(link)), pose.direction(link))}
+        />
       }
       if pen?.point(pose) is some(nib) {
         <handles.Nib at={@view_from.place(nib)} on.grab={@pressed = :nib(nib)}/>

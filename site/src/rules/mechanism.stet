@@ -4,10 +4,7 @@ import ./pose { Assembly, Half, Pose }
 import ./travel { Limit, Stop, inner_limit, outer_limit }
 import ./vector { turn_between }
 
-pub table Direction | sign: F64 {
-  counterclockwise  | 1.0
-  clockwise         | -1.0
-}
+pub type Direction = counterclockwise | clockwise
 
 pub type SwitchCause = dead_point | change_point | reassembled | set_up
 
