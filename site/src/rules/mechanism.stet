@@ -1,5 +1,6 @@
 // A linkage in one position, and every way that it can leave that position.
 import ./lengths { Lengths }
+import ./motion
 import ./pose { Assembly, Half, Pose }
 import ./travel { Limit, Stop, inner_limit, outer_limit }
 import ./vector { turn_between }
@@ -18,8 +19,7 @@ pub type Mechanism {
   // reach, so that undoing the change restores the position.
   wanted_angle: F64,
 }
-  // No code can change the assembly without counting that, and leaving a cause for the page to
-  // show.
+  // It starts out right-handed, so its assembly has to agree with the switches that the page shows.
   claim @switch_count >= 0 and (@assembly == :right) == (@switch_count % 2 == 0)
   claim (@last_switch is none) == (@switch_count == 0)
 
@@ -45,7 +45,7 @@ pub fn Mechanism.degrees(self) -> F64 {
 }
 
 pub fn Mechanism.pose(self) -> Pose? {
-  claim (result is none) == (@lengths.slack() < 0)
+  claim (result is none) == (motion.classify(@lengths) == :no_loop)
   claim if result is some(pose) { pose.lengths == @lengths and pose.is_in(@assembly) }
 
   if @lengths.slack() < 0 { return none }

@@ -25,6 +25,12 @@ pub type Rig {
   direction: Direction = :counterclockwise,
 }
 
+// If the assembly has changed, so has the count that the page announces.
+spec fn is_accounted_for(before: Mechanism, after: Mechanism) -> Bool {
+  after.switch_count
+    == before.switch_count + (if after.assembly == before.assembly { 0 } else { 1 })
+}
+
 pub fn Rig.new(mechanism: Mechanism) -> Rig {
   var rig = Rig { mechanism }
   rig.record()
@@ -40,11 +46,15 @@ pub fn Rig.resize(edit self, lengths: Lengths) {
 }
 
 pub fn Rig.set_up(edit self, lengths: Lengths, degrees: F64) {
+  claim if @mechanism.assembly != old @mechanism.assembly { @mechanism.last_switch == :set_up }
+
   @mechanism.set_up(lengths, degrees)
   @forget()
 }
 
 pub fn Rig.reassemble(edit self) {
+  claim @mechanism.switch_count == old @mechanism.switch_count + 1
+
   @mechanism.reassemble()
   @forget()
 }
@@ -76,6 +86,8 @@ pub fn Rig.steer(edit self, degrees: F64) {
 }
 
 pub fn Rig.push_through(edit self) {
+  claim is_accounted_for(old @mechanism, @mechanism)
+
   @mechanism.push_through()
   @leave_stop()
 }
@@ -92,6 +104,7 @@ pub fn Rig.rebound(edit self) {
 pub fn Rig.run(edit self, seconds: F64, has_flywheel: Bool) -> Bool {
   require 0.0 <= seconds <= 1.0
   claim @mechanism.lengths == old @mechanism.lengths
+  claim is_accounted_for(old @mechanism, @mechanism)
   claim if not has_flywheel { @mechanism.assembly == old @mechanism.assembly }
 
   if has_flywheel and @mechanism.is_blocked(@direction) { @mechanism.push_through() }
