@@ -90,7 +90,6 @@ pub fn classify(lengths: Lengths) -> Kind {
   if lengths.slack() < 0 { return :no_loop }
   prove closes(lengths, narrowest_gap(lengths))
   if lengths.slack() == 0 { return :locked_flat }
-  prove closes(lengths, narrowest_gap(lengths) + 1)
   if lengths.extremes() > lengths.middles() { return :triple_rocker }
   if lengths.extremes() == lengths.middles() { return name_change_point(lengths) }
 

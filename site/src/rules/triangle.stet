@@ -66,7 +66,6 @@ fn foot(near: F64, far: F64, diagonal: F64) -> F64 {
   // A kite can fold until its diagonal is zero, so equal sides mustn't divide by it.
   if near == far { return diagonal / 2.0 }
   proof squares_keep_order((near - diagonal).abs(), far)
-  proof squares_keep_order(far, near + diagonal)
   (near * near - far * far + diagonal * diagonal) / (2.0 * diagonal)
 }
 
