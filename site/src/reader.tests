@@ -26,6 +26,10 @@ pub fn Reader.attribute(self, selector: Str, name: Str) -> Text {
   @tab.attribute(@find(selector), name) else panic("{selector} has no {name}")
 }
 
+pub fn Reader.number(self, selector: Str, name: Str) -> F64 {
+  @attribute(selector, name).to_float() else panic("{selector}'s {name} isn't a number")
+}
+
 pub fn Reader.set(self, link: Link, length: Int) {
   @tab.type(@labeled("{link.title} length"), "{length}")
 }
@@ -62,6 +66,12 @@ pub fn Reader.pixels(self, point: Vector, ground: Int) -> Vector {
   ruler = @points(".linkage .link-ground .bar")
   units = ruler[0] + Vector(point.x, -point.y) * ((ruler[1].x - ruler[0].x) / F64(ground))
   units * (@tab.bounding_box(@find(".stage")).width / camera.width)
+}
+
+// The middle of a handle, in the stage's pixels.
+pub fn Reader.middle_of(self, selector: Str) -> Vector {
+  (box, stage) = (@tab.bounding_box(@find(selector)), @tab.bounding_box(@find(".stage")))
+  Vector(box.x + box.width / 2.0 - stage.x, box.y + box.height / 2.0 - stage.y)
 }
 
 // This first scrolls the whole picture into the window, so that a drag can go anywhere in it.

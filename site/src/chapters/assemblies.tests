@@ -54,3 +54,14 @@ test "starting this motor stops the one in another chapter" {
   bars.turn("clockwise", 1)
   expect assemblies.text(".run") == "Pause"
 }
+
+test "both circles pass through both elbows" {
+  reader = open_chapter("assemblies")
+  for link in ["coupler", "output"] {
+    circle = ".reach.link-{link}"
+    center = Vector(reader.number(circle, "cx"), reader.number(circle, "cy"))
+    for bar in [".link-coupler .bar", ".twin.link-coupler"] {
+      expect (reader.points(bar)[1] - center).length().is_near(reader.number(circle, "r"), 0.02)
+    }
+  }
+}

@@ -62,3 +62,11 @@ test "the curve is shaded where force passes poorly" {
   diagonals = reader.measure(".strain", 100).map(tip => (tip - Vector(100.0, 0.0)).length())
   expect diagonals.all(length => length < 58.9) and diagonals.any(length => length > 57.5)
 }
+
+test "the pen is where its sliders say, on a coupler that's level" {
+  reader = open_chapter("curves")
+  reader.set_all(Lengths(80, 60, 80, 60))
+  reader.tab.type(reader.labeled("Pen across"), "25")
+  for _ in 0..4 { reader.tab.press_in(reader.labeled("Input angle"), "down") }
+  expect is_at(reader.measure(".plate", 80)[1], 40.0, 80.0)
+}

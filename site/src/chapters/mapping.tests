@@ -18,10 +18,7 @@ test "the map starts with one region filled in, whose corners are where the sums
   corners = reader.points(".territory.found path")
   expect corners.size == 3
   expect [units(10, 50), units(70, 110), units(10, 170)].all(corner => corners.has(corner))
-  marker = Vector(
-    reader.attribute(".marker", "cx").to_float() else 0.0,
-    reader.attribute(".marker", "cy").to_float() else 0.0,
-  )
+  marker = Vector(reader.number(".marker", "cx"), reader.number(".marker", "cy"))
   expect marker == units(30, 85)
 }
 

@@ -109,7 +109,7 @@ view Elbow(pose: Pose, view_from: Camera) {
 view Arrow(from: Vector, force: Vector) {
   length = arrow_length * force.length()
 
-  <g class="arrow" transform="translate({pair(from)}) rotate({-force.degrees()})">
+  <g class="arrow" transform="translate({pair(from)}) rotate({(-force.degrees()).to_fixed(1)})">
     <path class="shaft" d="M0 0L{length.to_fixed(2)} 0"/>
     if length > 8.0 { <path d="M{length - 8.0} -6L{length} 0L{length - 8.0} 6"/> }
   </g>

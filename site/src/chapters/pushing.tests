@@ -33,8 +33,11 @@ test "the reading, the arrow and the chart agree on the angle at the elbow" {
   expect reader.text(".reading p") == "The turning force is 50% of the push."
   expect is_at(reader.points(".link-output .shaft")[1], 32.0, 0.0)
     and reader.count(".corner.poor") == 1
-  expect (reader.attribute(".now", "cx").to_float() else 0.0).is_near(105.0, 0.01)
-  expect (reader.attribute(".now", "cy").to_float() else 0.0).is_near(18.0, 0.01)
+
+  // The output points at 150 degrees, so it's turned toward 60. SVG's angles go clockwise.
+  expect reader.attribute(".link-output .arrow", "transform").contains("rotate(-60.0)")
+  expect reader.number(".now", "cx").is_near(105.0, 0.01)
+  expect reader.number(".now", "cy").is_near(18.0, 0.01)
   for point in reader.points(".chart .line") {
     input = point.x * 360.0 / 252.0
     expect (180.0 - point.y * 180.0 / 108.0).is_near(min(input, 360.0 - input), 0.05)

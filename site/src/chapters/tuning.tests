@@ -98,3 +98,15 @@ test "the buttons beside a slider move it by a millimeter, and stop at its ends"
   expect reader.texts(".length") == ["10 mm", "100 mm", "81 mm"]
   expect reader.tab.is_disabled(reader.labeled("Input length: less"))
 }
+
+test "the blade turns with the output" {
+  reader = open_chapter("tuning")
+  var offsets = List<F64>()
+  for _ in 0..3 {
+    output = reader.bar(:output, 120)
+    offsets.push(reader.angles(".blade")[1] - (output[1] - output[0]).degrees())
+    reader.turn("counterclockwise", 4)
+  }
+
+  expect offsets.all(offset => offset.is_near(offsets[0], 0.05))
+}

@@ -31,13 +31,8 @@ test "a tag stretches its link, even until the loop comes apart and back again" 
   wait(2s)
   start = reader.pixels(Vector(50.0, 0.0), 100)
   step = reader.pixels(Vector(55.0, 0.0), 100).x - start.x
-  reader.tab.hover(reader.find(".tag.link-ground"))
-  (tag, stage) = (
-    reader.tab.bounding_box(reader.find(".tag.link-ground")),
-    reader.tab.bounding_box(reader.find(".stage")),
-  )
-  y = tag.y + tag.height / 2.0 - stage.y
-  reader.tab.pointer_down()
+  reader.grab(".tag.link-ground")
+  y = reader.middle_of(".tag.link-ground").y
   reader.tab.point_at(reader.find(".stage"), start.x + 3.0 * step, y)
   expect reader.texts(".length")[0] == "130 mm" and reader.count(".no-loop") == 1
   reader.tab.point_at(reader.find(".stage"), start.x + step, y)
@@ -60,4 +55,14 @@ test "a second finger doesn't take the input from the first, and a canceled touc
   expect reader.text(".angle") == "Input at 135°"
   reader.tab.cancel_touch()
   expect reader.count(".held") == 0
+}
+
+test "a tag follows its own link's direction, and ignores a drag across it" {
+  reader = open_chapter("bars")
+  for _ in 0..4 { reader.tab.press_in(reader.labeled("Input angle"), "up") }
+  step = reader.pixels(Vector(5.0, 0.0), 100).x - reader.pixels(Vector {}, 100).x
+  reader.grab(".tag.link-input")
+  tag = reader.middle_of(".tag.link-input")
+  reader.tab.point_at(reader.find(".stage"), tag.x + 3.0 * step, tag.y - step)
+  expect reader.texts(".length") == ["100 mm", "50 mm", "110 mm", "80 mm"]
 }

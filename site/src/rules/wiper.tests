@@ -29,3 +29,10 @@ test "following the hints a millimeter at a time solves each job" (job: Job, any
 
   expect is_accepted(job, lengths)
 }
+
+test "the brief's limits are met exactly at the figures that it gives" {
+  sweeps = [58.9, 59.0, 61.0, 61.1].map(sweep => Performance { sweep, worst_angle: 45.0 })
+  expect sweeps.map(performance => performance.covers(:tractor)) == [false, true, true, false]
+  expect Performance { sweep: 60.0, worst_angle: 40.0 }.pushes_well()
+  expect not Performance { sweep: 60.0, worst_angle: 39.9 }.pushes_well()
+}
