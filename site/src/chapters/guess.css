@@ -3,7 +3,14 @@
 .score span { color: var(--faint) }
 
 .guesses, .outcome { display: grid; gap: 0.6rem }
-.picker { display: grid; grid-template-columns: 3.9rem repeat(3, 1fr); align-items: center; gap: 0.35rem }
+
+.picker {
+  display: grid;
+  grid-template-columns: 3.9rem repeat(3, 1fr);
+  align-items: center;
+  gap: 0.35rem;
+}
+
 .picker span { color: var(--link); font-size: 0.9rem; font-weight: 600 }
 .picker [aria-pressed="true"] { background: var(--link); color: var(--sheet) }
 

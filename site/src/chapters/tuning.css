@@ -3,7 +3,16 @@
 .panel { --columns: 1.35fr 1.2fr 0.8fr }
 
 .brief { margin: 0; padding: 0; font-size: 0.9rem; list-style: none }
-.brief li { display: flex; align-items: center; gap: 0.45rem; min-height: 1.9rem; margin: 0; color: var(--poor) }
+
+.brief li {
+  display: flex;
+  align-items: center;
+  gap: 0.45rem;
+  min-height: 1.9rem;
+  margin: 0;
+  color: var(--poor);
+}
+
 .brief .met { color: var(--output-color) }
 .brief span { color: var(--ink) }
 .brief b { margin-left: auto; font-variant-numeric: tabular-nums; white-space: nowrap }

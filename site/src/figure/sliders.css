@@ -1,9 +1,23 @@
 .slider { display: flex; align-items: center; font-size: 0.9rem; container-type: inline-size }
 span:first-child { flex: 0 0 4.1rem; color: var(--link); font-weight: 600 }
-.length { flex: 0 0 3.9rem; font-variant-numeric: tabular-nums; text-align: end; white-space: nowrap }
+
+.length {
+  flex: 0 0 3.9rem;
+  font-variant-numeric: tabular-nums;
+  text-align: end;
+  white-space: nowrap;
+}
 
 /* A finger can't place a slider to the millimeter, so it gets buttons wherever they fit. */
-button { display: none; flex: none; width: 1.8rem; min-width: 0; height: 1.9rem; min-height: 0; padding: 0 }
+button {
+  display: none;
+  flex: none;
+  width: 1.8rem;
+  min-width: 0;
+  height: 1.9rem;
+  min-height: 0;
+  padding: 0;
+}
 
 @container (min-width: 18.5rem) {
   button { display: inline-flex }

@@ -1,10 +1,23 @@
-.map { display: block; width: 100%; cursor: crosshair; touch-action: none; user-select: none; -webkit-user-select: none }
+.map {
+  display: block;
+  width: 100%;
+  cursor: crosshair;
+  touch-action: none;
+  user-select: none;
+  -webkit-user-select: none;
+}
 
 text { fill: var(--faint); font-size: 11.5px; text-anchor: middle }
 .tick { font-size: 10.5px }
 .axis { fill: var(--link); font-weight: 600 }
 
-.territory path { fill: var(--paper); stroke: var(--faint); stroke-width: 0.8; stroke-linejoin: round }
+.territory path {
+  fill: var(--paper);
+  stroke: var(--faint);
+  stroke-width: 0.8;
+  stroke-linejoin: round;
+}
+
 .found path { fill: var(--kind) }
 .found text { fill: var(--ink); font-weight: 600 }
 

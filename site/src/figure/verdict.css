@@ -1,6 +1,13 @@
 .verdict { display: grid; gap: 0.45rem }
 header { display: flex; align-items: center; gap: 0.6rem }
-.sum { display: grid; grid-template-columns: 1fr auto; font-size: 0.82rem; font-variant-numeric: tabular-nums }
+
+.sum {
+  display: grid;
+  grid-template-columns: 1fr auto;
+  font-size: 0.82rem;
+  font-variant-numeric: tabular-nums;
+}
+
 .sum > span { color: var(--faint) }
 .sum > div { display: flex; grid-column: 1 / -1 }
 
