@@ -45,7 +45,8 @@ just when the loop can't close. The explanation's words and sums are only tested
 It's also proved that a locked-in guess takes no new picks and can't be marked twice in a row, and
 that no wiper is accepted unless its input spins and its output rocks. The pen's curves, the dials,
 the transmission angle and its shading, the shapes on the map, and the wiper's sweep and hints are only
-tested. The essay's remarks on history and on real machines are neither.
+tested. The essay's remarks on history and on real machines are neither, and its limit of 100° on a
+wiper's sweep was checked once, by a search of all lengths that isn't kept here.
 
 ## Choices that the brief left open
 

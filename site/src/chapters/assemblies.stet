@@ -69,8 +69,9 @@ pub view Assemblies() {
         "can't say what happens next."
       </p>
       <p>
-        "A real machine lets its momentum decide. The ones on this page stop and ask you, unless you "
-        "give the motor a flywheel. Either way, the corner of the picture announces every switch."
+        "A real machine lets its momentum decide. The ones on this page stop and ask you, unless "
+        "the motor is running with its flywheel on. Either way, the corner of the picture "
+        "announces every switch."
       </p>
     </div>
   </Section>

@@ -41,6 +41,8 @@ pub fn Quiz.can_lock_in(self, lengths: Lengths) -> Bool {
 }
 
 pub fn Quiz.lock_in(edit self, lengths: Lengths) {
+  claim if old @can_lock_in(lengths) { @phase == :cranking } else { identical(self, old self) }
+
   if @can_lock_in(lengths) { @phase = :cranking }
 }
 
@@ -49,7 +51,7 @@ pub fn Quiz.is_right(self, lengths: Lengths, link: Link) -> Bool {
 }
 
 pub fn Quiz.mark(edit self, lengths: Lengths) {
-  claim if old @phase != :cranking { identical(self, old self) }
+  claim if old @phase == :cranking { @phase == :marked } else { identical(self, old self) }
 
   if @phase != :cranking { return }
   @marks.push(moving_links.all(link => @is_right(lengths, link)))
