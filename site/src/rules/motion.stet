@@ -35,7 +35,7 @@ spec fn link_bridges(lengths: Lengths, link: Link, gap: Int) -> Bool {
   can_bridge(lengths.ground, lengths.get(link), gap)
 }
 
-spec fn others_bridge(lengths: Lengths, link: Link, gap: Int) -> Bool {
+pub spec fn others_bridge(lengths: Lengths, link: Link, gap: Int) -> Bool {
   match link {
     :input => can_bridge(lengths.coupler, lengths.output, gap)
     :coupler => can_bridge(lengths.input, lengths.output, gap)

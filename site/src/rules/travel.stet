@@ -1,25 +1,64 @@
 // How far the input can turn. Its travel is the same on both sides of the ground line, so angles
 // here run from 0 degrees, pointing at the output's pivot, to 180, pointing away from it.
+//
+// The prover can't follow trigonometry, so the code itself keeps the limits in range and in order.
+// A test of every possible stop shows that this never moves one.
 import ./lengths { Lengths }
+import ./motion
 import ./pose { longest_diagonal, shortest_diagonal }
+
+must only panic explicitly
 
 // The two assemblies meet only where the coupler and the output are in line. At a dead point, that
 // stops the input. At a change point, all four links are in line, and there are two ways on.
 pub type Stop = dead_point | change_point
 
+// The input's angle from the ground line.
+pub type Opening = F64 where 0.0 <= it <= 180.0
+
 // One end of the input's travel. With no stop there, the input carries on across the ground line.
-pub data Limit { degrees: F64, stop: Stop? }
+pub data Limit { degrees: Opening, stop: Stop? }
+
+// What the input meets on its way to lying along the ground line, with this gap to be bridged.
+spec fn stop_before(lengths: Lengths, gap: Int) -> Stop? {
+  if not motion.others_bridge(lengths, :input, gap) { return :dead_point }
+  (coupler, output) = (lengths.coupler, lengths.output)
+  if gap == coupler + output or gap == (coupler - output).abs() { :change_point } else { none }
+}
 
 // The end at which the diagonal is shortest.
 pub fn inner_limit(lengths: Lengths) -> Limit {
+  spec gap = (lengths.ground - lengths.input).abs()
+  spec folded = F64((lengths.coupler - lengths.output).abs())
+  claim if lengths.slack() > 0 { result.stop == stop_before(lengths, gap) }
+  claim result.degrees == if result.stop == :dead_point { angle_at(lengths, folded) } else { 0.0 }
+
   room = (lengths.ground - lengths.input).abs() - (lengths.coupler - lengths.output).abs()
-  Limit { degrees: angle_at(lengths, F64(shortest_diagonal(lengths))), stop: stop_for(room) }
+  degrees = if room < 0 { angle_at(lengths, F64(shortest_diagonal(lengths))) } else { 0.0 }
+  Limit { degrees, stop: stop_for(room) }
 }
 
 // The end at which the diagonal is longest.
 pub fn outer_limit(lengths: Lengths) -> Limit {
+  spec gap = lengths.ground + lengths.input
+  spec taut = F64(lengths.coupler + lengths.output)
+  spec inner = inner_limit(lengths).degrees
+  claim if lengths.slack() > 0 { result.stop == stop_before(lengths, gap) }
+  claim result.degrees
+    == if result.stop == :dead_point { max(angle_at(lengths, taut), inner) } else { 180.0 }
+
   room = (lengths.coupler + lengths.output) - (lengths.ground + lengths.input)
-  Limit { degrees: angle_at(lengths, F64(longest_diagonal(lengths))), stop: stop_for(room) }
+  degrees = if room < 0 { angle_at(lengths, F64(longest_diagonal(lengths))) } else { 180.0 }
+  Limit { degrees: max(degrees, inner_limit(lengths).degrees), stop: stop_for(room) }
+}
+
+// The stops that the reader meets agree with the motion that the page names.
+pub proof fn stops_match_motions(lengths: Lengths) {
+  require lengths.slack() > 0
+
+  spec (inner, outer) = (inner_limit(lengths).stop, outer_limit(lengths).stop)
+  claim (inner == :dead_point or outer == :dead_point) == (motion.fate(lengths, :input) == :rocks)
+  claim (inner == :change_point or outer == :change_point) == motion.classify(lengths).is_borderline
 }
 
 fn stop_for(room: Int) -> Stop? {
@@ -33,9 +72,10 @@ pub fn diagonal_at(lengths: Lengths, degrees: F64) -> F64 {
 }
 
 // The inverse of `diagonal_at`. A diagonal that's out of the input's reach gives 0 or 180.
-pub fn angle_at(lengths: Lengths, diagonal: F64) -> F64 {
+pub fn angle_at(lengths: Lengths, diagonal: F64) -> Opening {
   (least, most) = (F64(lengths.ground - lengths.input), F64(lengths.ground + lengths.input))
   opened = max(diagonal * diagonal - least * least, 0.0)
   left = max(most * most - diagonal * diagonal, 0.0)
-  2.0 * opened.sqrt().atan2(left.sqrt()).to_degrees()
+  degrees = 2.0 * opened.sqrt().atan2(left.sqrt()).to_degrees()
+  degrees.max_ignoring_nan(0.0).min_ignoring_nan(180.0)
 }
