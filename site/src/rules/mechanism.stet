@@ -2,7 +2,7 @@
 import ./lengths { Lengths }
 import ./motion
 import ./pose { Assembly, Half, Pose }
-import ./travel { Limit, Stop, inner_limit, outer_limit }
+import ./travel { Limit, Opening, Stop, inner_limit, outer_limit, rounding }
 import ./vector { turn_between }
 
 pub type Direction = counterclockwise | clockwise
@@ -17,7 +17,7 @@ pub type Mechanism {
   pub readonly last_switch: SwitchCause? = none,
   // The input's angle from the ground line. It's kept while a change of length puts it out of
   // reach, so that undoing the change restores the position.
-  wanted_angle: F64,
+  wanted_angle: Opening,
 }
   // It starts out right-handed, so its assembly has to agree with the switches that the page shows.
   claim @switch_count >= 0 and (@assembly == :right) == (@switch_count % 2 == 0)
@@ -35,7 +35,9 @@ pub fn Mechanism.new(lengths: Lengths, degrees: F64) -> Mechanism {
 pub fn Mechanism.can_move(self) -> Bool { @lengths.slack() > 0 }
 
 // The input's angle from the ground line, on whichever side it is.
-pub fn Mechanism.opening(self) -> F64 {
+pub fn Mechanism.opening(self) -> Opening {
+  claim inner_limit(@lengths).degrees <= result <= outer_limit(@lengths).degrees
+
   min(max(@wanted_angle, inner_limit(@lengths).degrees), outer_limit(@lengths).degrees)
 }
 
@@ -65,19 +67,44 @@ pub fn Mechanism.limit_ahead(self, direction: Direction) -> Limit {
   if direction == @outward() { outer_limit(@lengths) } else { inner_limit(@lengths) }
 }
 
-// The stop that the input is resting against, and the direction that it blocks.
-pub fn Mechanism.blockage(self) -> (Stop, Direction)? {
-  if not @can_move() { return none }
-  for direction in Direction.all {
-    limit = @limit_ahead(direction)
-    if limit.stop is some(stop) and limit.degrees == @opening() { return (stop, direction) }
-  }
-
-  none
+// Whether the input is resting against a stop that's in this direction.
+pub fn Mechanism.is_blocked(self, direction: Direction) -> Bool {
+  limit = @limit_ahead(direction)
+  @can_move() and limit.stop is not none and limit.degrees == @opening()
 }
 
-pub fn Mechanism.is_blocked(self, direction: Direction) -> Bool {
-  @blockage() is some((_, blocked)) and blocked == direction
+// The stop that the input is resting against, and the direction that it blocks.
+pub fn Mechanism.blockage(self) -> (Stop, Direction)? {
+  claim (result is none) == not (@is_blocked(:clockwise) or @is_blocked(:counterclockwise))
+  claim if result is some((stop, direction)) {
+    @is_blocked(direction) and @limit_ahead(direction).stop == stop
+  }
+
+  direction = if @is_blocked(:clockwise) { Direction.clockwise } else { :counterclockwise }
+  if not @is_blocked(direction) { return none }
+  (try @limit_ahead(direction).stop, direction)
+}
+
+// How far the input can go in this direction before it meets a stop.
+pub spec fn Mechanism.room_to_turn(self, direction: Direction) -> F64 {
+  travel.room(inner_limit(@lengths), outer_limit(@lengths), @opening(), direction == @outward())
+}
+
+// How far the input has come, if it has gone in this direction.
+pub spec fn Mechanism.turned_since(self, before: Mechanism, direction: Direction) -> F64 {
+  travel.arc(before.opening(), @opening(), direction == before.outward(), @half != before.half)
+}
+
+// The input has gone as far as it was asked to, or else it's held at the first stop on the way.
+pub spec fn Mechanism.has_turned(
+  self,
+  before: Mechanism,
+  direction: Direction,
+  degrees: F64,
+) -> Bool {
+  room = before.room_to_turn(direction)
+  (@turned_since(before, direction) - min(degrees, room)).abs() <= rounding
+    and (degrees <= room + rounding or @is_blocked(direction))
 }
 
 // Turns the input by up to half a turn, or until it meets a stop.
@@ -85,16 +112,27 @@ pub fn Mechanism.turn(edit self, direction: Direction, degrees: F64) {
   require 0.0 <= degrees <= 180.0
   claim @lengths == old @lengths
   claim @assembly == old @assembly and @switch_count == old @switch_count
-
-  if not @can_move() { return }
-  limit = @limit_ahead(direction)
-  @wanted_angle = @opening() + (if direction == @outward() { degrees } else { -degrees })
-  if limit.stop is none and not (0.0 <= @wanted_angle <= 180.0) {
-    @half = @half.other()
-    @wanted_angle = 2.0 * limit.degrees - @wanted_angle
+  claim if @can_move() {
+    @has_turned(old self, direction, degrees)
+  } else {
+    identical(self, old self)
   }
 
-  @wanted_angle = @opening()
+  // No turn, however small or large, slips past a stop.
+  claim if old @limit_ahead(direction).stop is not none { @half == old @half }
+  claim if old @is_blocked(direction) { @is_blocked(direction) }
+
+  if not @can_move() { return }
+  (inner, outer) = (inner_limit(@lengths), outer_limit(@lengths))
+  arrival = travel.advance(inner, outer, @opening(), direction == @outward(), degrees)
+  @wanted_angle = arrival.opening
+  if arrival.has_crossed { @half = @half.other() }
+}
+
+// The input hasn't moved. On the ground line, it may have come to count as being on the other side.
+pub spec fn Mechanism.has_stayed(self, before: Mechanism) -> Bool {
+  is_on_ground_line = @opening() == 0.0 or @opening() == 180.0
+  @opening() == before.opening() and (@half == before.half or is_on_ground_line)
 }
 
 pub fn Mechanism.resize(edit self, lengths: Lengths) {
@@ -121,6 +159,7 @@ pub fn Mechanism.set_up(edit self, lengths: Lengths, degrees: F64) {
 pub fn Mechanism.reassemble(edit self) {
   claim @lengths == old @lengths and @assembly != old @assembly
   claim @switch_count == old @switch_count + 1 and @last_switch == :reassembled
+  claim @has_stayed(old self)
 
   @switch(:reassembled)
 }
@@ -129,6 +168,8 @@ pub fn Mechanism.reassemble(edit self) {
 pub fn Mechanism.push_through(edit self) {
   claim @lengths == old @lengths
   claim @switch_count == old @switch_count + (if old @blockage() is none { 0 } else { 1 })
+  claim @has_stayed(old self)
+    and (@half != old @half) == (old @blockage() is some((:change_point, _)))
 
   (stop, _) = @blockage() else return
   @wanted_angle = @opening()
@@ -151,6 +192,7 @@ pub fn Mechanism.can_rebound(self) -> Bool {
 pub fn Mechanism.rebound(edit self) {
   claim @lengths == old @lengths
   claim @assembly == old @assembly and @switch_count == old @switch_count
+  claim @has_stayed(old self) and (@half != old @half) == old @can_rebound()
 
   if @can_rebound() { @half = @half.other() }
 }
@@ -159,4 +201,41 @@ fn Mechanism.switch(edit self, cause: SwitchCause) {
   @assembly = @assembly.other()
   @switch_count += 1
   @last_switch = cause
+}
+
+// A turn is the change in the angle that the page shows, give or take the full turn at zero.
+pub proof fn turns_are_shown(before: Mechanism, after: Mechanism, direction: Direction) {
+  claim is_change(
+    before.degrees(),
+    after.degrees(),
+    direction,
+    after.turned_since(before, direction),
+  )
+
+  arcs_are_changes(before.opening(), before.half, after.opening(), after.half, direction)
+}
+
+spec fn is_change(from: F64, to: F64, direction: Direction, turned: F64) -> Bool {
+  change = if direction == :counterclockwise { to - from } else { from - to }
+  (change - turned).abs() <= rounding or (change + 360.0 - turned).abs() <= rounding
+}
+
+proof fn arcs_are_changes(
+  from: Opening,
+  from_half: Half,
+  to: Opening,
+  to_half: Half,
+  direction: Direction,
+) {
+  claim is_change(
+    if from_half == :above { from } else { 360.0 - from },
+    if to_half == :above { to } else { 360.0 - to },
+    direction,
+    travel.arc(
+      from,
+      to,
+      (direction == :counterclockwise) == (from_half == :above),
+      to_half != from_half,
+    ),
+  )
 }

@@ -1,4 +1,4 @@
-import ./vector { heading }
+import ./vector { Vector, heading }
 
 fn Mechanism.drawn(self) -> Pose { @pose() else panic("the loop doesn't close") }
 
@@ -53,6 +53,36 @@ pub type Coarse = Int where 1 <= it <= 6
 
 pub fn coarse_lengths(sizes: (Coarse, Coarse, Coarse, Coarse)) -> Lengths {
   Lengths(sizes.0 * 30, sizes.1 * 30, sizes.2 * 30, sizes.3 * 30)
+}
+
+// This knows nothing of limits. It feels its way round, and stops where the loop can't close.
+fn Mechanism.feel_way(self, direction: Direction, whole_degrees: Int) -> F64 {
+  Lengths { ground, input, coupler, output } = @lengths
+  var reached = @degrees()
+  for _ in 0..whole_degrees * 10 {
+    next = reached + (if direction == :clockwise { -0.1 } else { 0.1 })
+    gap = (heading(next) * F64(input) - Vector(F64(ground), 0.0)).length()
+    if not (F64((coupler - output).abs()) <= gap <= F64(coupler + output)) { break }
+    reached = next
+  }
+
+  reached
+}
+
+test "the input's tip goes as far as it's turned, or as far as the loop can close" (
+  lengths: Lengths,
+  start: u16,
+  turns: List<(Direction, u8)>,
+) {
+  if lengths.slack() <= 0 or motion.classify(lengths).is_borderline { return }
+  var mechanism = Mechanism(lengths, F64(start))
+  for (direction, degrees) in turns {
+    expected = mechanism.feel_way(direction, degrees % 181)
+    mechanism.turn(direction, F64(degrees % 181))
+    expect turn_between(expected, mechanism.degrees()).abs() < 0.1001
+    expect (mechanism.drawn().tip - heading(mechanism.degrees()) * F64(lengths.input)).length()
+      < 1e-4
+  }
 }
 
 type Move = turn(Direction, u8) | push_through | rebound

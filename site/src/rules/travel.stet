@@ -79,3 +79,64 @@ pub fn angle_at(lengths: Lengths, diagonal: F64) -> Opening {
   degrees = 2.0 * opened.sqrt().atan2(left.sqrt()).to_degrees()
   degrees.max_ignoring_nan(0.0).min_ignoring_nan(180.0)
 }
+
+// The claims about turning allow this many degrees for rounding.
+pub const rounding = 1e-9
+
+// How far it is to the first stop, which may be across the ground line. With none, it's a full
+// turn.
+pub spec fn room(inner: Limit, outer: Limit, from: Opening, is_outward: Bool) -> F64 {
+  if is_outward {
+    if outer.stop is not none { return outer.degrees - from }
+    if inner.stop is not none { 360.0 - from - inner.degrees } else { 360.0 }
+  } else {
+    if inner.stop is not none { return from - inner.degrees }
+    if outer.stop is not none { from + outer.degrees } else { 360.0 }
+  }
+}
+
+// The turn that leads from one angle to another, which is negative if it goes the wrong way.
+pub spec fn arc(from: Opening, to: Opening, is_outward: Bool, has_crossed: Bool) -> F64 {
+  if is_outward {
+    if has_crossed { 360.0 - from - to } else { to - from }
+  } else {
+    if has_crossed { from + to } else { from - to }
+  }
+}
+
+// Where a turn ends, and whether that's across the ground line.
+pub data Arrival { opening: Opening, has_crossed: Bool }
+
+pub fn advance(
+  inner: Limit,
+  outer: Limit,
+  from: Opening,
+  is_outward: Bool,
+  degrees: Opening,
+) -> Arrival {
+  proved require inner.degrees <= from <= outer.degrees
+  proved require inner.stop is not none or inner.degrees == 0.0
+  proved require outer.stop is not none or outer.degrees == 180.0
+
+  spec free = room(inner, outer, from, is_outward)
+  spec ahead = if is_outward { outer } else { inner }
+  claim inner.degrees <= result.opening <= outer.degrees
+  claim (arc(from, result.opening, is_outward, result.has_crossed) - min(degrees, free)).abs()
+    <= rounding
+  claim if degrees > free + rounding {
+    rests_against(if is_outward != result.has_crossed { outer } else { inner }, result.opening)
+  }
+
+  claim if ahead.stop is not none { not result.has_crossed }
+  claim if rests_against(ahead, from) { rests_against(ahead, result.opening) }
+
+  limit = if is_outward { outer } else { inner }
+  wanted = if is_outward { from + degrees } else { from - degrees }
+  has_crossed = limit.stop is none and not (0.0 <= wanted <= 180.0)
+  reflected = if has_crossed { 2.0 * limit.degrees - wanted } else { wanted }
+  Arrival { opening: min(max(reflected, inner.degrees), outer.degrees), has_crossed }
+}
+
+spec fn rests_against(limit: Limit, opening: Opening) -> Bool {
+  limit.stop is not none and limit.degrees == opening
+}
