@@ -3,10 +3,11 @@ import ./lengths { Lengths }
 import ./mechanism { Direction, Mechanism }
 import ./pose { Pose }
 import ./swings { Swings }
-import ./travel { inner_limit, outer_limit }
+import ./travel { Limit, Opening, inner_limit, outer_limit, rounding }
 import ./vector { turn_between }
 
 const motor_degrees_per_second = 75.0
+const braking_degrees = 25.0
 
 // No link can make half a turn while the input moves this far, so the swings stay right.
 const longest_step = 0.5
@@ -31,13 +32,29 @@ spec fn is_accounted_for(before: Mechanism, after: Mechanism) -> Bool {
     == before.switch_count + (if after.assembly == before.assembly { 0 } else { 1 })
 }
 
+// What a mechanism's own claims say of a turn or a push, they say of a rig's too.
+spec fn turned(before: Mechanism, direction: Direction, degrees: F64) -> Mechanism {
+  var after = before
+  after.turn(direction, degrees)
+  after
+}
+
+spec fn pushed(before: Mechanism) -> Mechanism {
+  var after = before
+  after.push_through()
+  after
+}
+
 pub fn Rig.new(mechanism: Mechanism) -> Rig {
+  claim identical(result.mechanism, mechanism)
+
   var rig = Rig { mechanism }
-  rig.record()
+  rig.record(mechanism)
   rig
 }
 
 pub fn Rig.resize(edit self, lengths: Lengths) {
+  claim @mechanism.lengths == lengths
   claim @mechanism.assembly == old @mechanism.assembly
 
   if lengths == @mechanism.lengths { return }
@@ -46,6 +63,7 @@ pub fn Rig.resize(edit self, lengths: Lengths) {
 }
 
 pub fn Rig.set_up(edit self, lengths: Lengths, degrees: F64) {
+  claim @mechanism.lengths == lengths
   claim if @mechanism.assembly != old @mechanism.assembly { @mechanism.last_switch == :set_up }
 
   @mechanism.set_up(lengths, degrees)
@@ -53,6 +71,7 @@ pub fn Rig.set_up(edit self, lengths: Lengths, degrees: F64) {
 }
 
 pub fn Rig.reassemble(edit self) {
+  claim @mechanism.lengths == old @mechanism.lengths and @mechanism.has_stayed(old @mechanism)
   claim @mechanism.switch_count == old @mechanism.switch_count + 1
 
   @mechanism.reassemble()
@@ -61,20 +80,35 @@ pub fn Rig.reassemble(edit self) {
 
 pub fn Rig.turn(edit self, direction: Direction, degrees: F64) {
   require 0.0 <= degrees <= 180.0
+  claim identical(@mechanism, turned(old @mechanism, direction, degrees))
   claim @mechanism.lengths == old @mechanism.lengths
   claim @mechanism.assembly == old @mechanism.assembly
 
   @direction = direction
-  var left = degrees
-  while left > 0.0 {
-    @mechanism.turn(direction, min(left, longest_step))
-    @record()
+
+  // A copy takes the small steps, so that their rounding doesn't add up in the input's angle.
+  var passing = copy @mechanism, left = degrees
+  while left > longest_step {
+    passing.turn(direction, longest_step)
+    @record(passing)
     left -= longest_step
   }
+
+  @mechanism.turn(direction, degrees)
+  @record(copy @mechanism)
 }
 
 // Turns the input toward a hand that's at this angle.
 pub fn Rig.steer(edit self, degrees: F64) {
+  spec needed = turn_between(old @mechanism.degrees(), degrees)
+  spec toward = if needed < 0.0 { Direction.clockwise } else { :counterclockwise }
+  spec has_slipped = needed.abs() > 90.0 and old @mechanism.blockage() is not none
+  claim if has_slipped {
+    identical(self, old self)
+  } else {
+    identical(@mechanism, turned(old @mechanism, toward, needed.abs()))
+  }
+
   claim @mechanism.lengths == old @mechanism.lengths
   claim @mechanism.assembly == old @mechanism.assembly
 
@@ -86,13 +120,16 @@ pub fn Rig.steer(edit self, degrees: F64) {
 }
 
 pub fn Rig.push_through(edit self) {
+  claim @mechanism.lengths == old @mechanism.lengths
   claim is_accounted_for(old @mechanism, @mechanism)
+  claim (@mechanism.assembly == old @mechanism.assembly) == (old @mechanism.blockage() is none)
 
   @mechanism.push_through()
   @leave_stop()
 }
 
 pub fn Rig.rebound(edit self) {
+  claim @mechanism.lengths == old @mechanism.lengths
   claim @mechanism.assembly == old @mechanism.assembly
 
   if not @mechanism.can_rebound() { return }
@@ -103,25 +140,42 @@ pub fn Rig.rebound(edit self) {
 // Runs the motor, and returns false if it has stalled. It backs away from a stop that it starts at.
 pub fn Rig.run(edit self, seconds: F64, has_flywheel: Bool) -> Bool {
   require 0.0 <= seconds <= 1.0
+
+  spec coasts = has_flywheel and old @mechanism.is_blocked(old @direction)
+  spec start = if coasts { pushed(old @mechanism) } else { old @mechanism }
+  claim @direction
+    == if start.is_blocked(old @direction) { (old @direction).reversed() } else { old @direction }
+  claim identical(@mechanism, turned(start, @direction, motor_step(start, seconds)))
+  claim result
+    == (@mechanism.can_move() and (has_flywheel or not @mechanism.is_blocked(@direction)))
   claim @mechanism.lengths == old @mechanism.lengths
   claim is_accounted_for(old @mechanism, @mechanism)
-  claim if not has_flywheel { @mechanism.assembly == old @mechanism.assembly }
+  claim (@mechanism.assembly != old @mechanism.assembly) == coasts
 
   if has_flywheel and @mechanism.is_blocked(@direction) { @mechanism.push_through() }
   if @mechanism.is_blocked(@direction) { @direction = @direction.reversed() }
-  @turn(@direction, seconds * motor_degrees_per_second * @pace())
+  @turn(@direction, motor_step(@mechanism, seconds))
   @mechanism.can_move() and (has_flywheel or not @mechanism.is_blocked(@direction))
 }
 
 // A steady input would fling the elbow at a dead point, so the motor slows there, as a pendulum
 // does.
-fn Rig.pace(self) -> F64 {
-  var gap = 25.0
-  for limit in [inner_limit(@mechanism.lengths), outer_limit(@mechanism.lengths)] {
-    if limit.stop == :dead_point { gap = min(gap, (limit.degrees - @mechanism.opening()).abs()) }
-  }
+fn motor_step(mechanism: Mechanism, seconds: F64) -> F64 {
+  proved require 0.0 <= seconds <= 1.0
 
-  max((gap / 25.0).sqrt(), 0.04)
+  // It never slows to a halt, so it does reach the stop.
+  claim 2.9 * seconds - rounding <= result <= 75.1 * seconds + rounding
+
+  gap = min(
+    to_dead_point(inner_limit(mechanism.lengths), mechanism.opening()),
+    to_dead_point(outer_limit(mechanism.lengths), mechanism.opening()),
+  )
+  seconds * motor_degrees_per_second * max((gap / braking_degrees).sqrt(), 0.04)
+}
+
+fn to_dead_point(limit: Limit, opening: Opening) -> F64 {
+  if limit.stop != :dead_point { return braking_degrees }
+  min((limit.degrees - opening).abs(), braking_degrees)
 }
 
 fn Rig.leave_stop(edit self) {
@@ -133,11 +187,11 @@ fn Rig.leave_stop(edit self) {
 fn Rig.forget(edit self) {
   @swings = Swings()
   @trail.clear()
-  @record()
+  @record(copy @mechanism)
 }
 
-fn Rig.record(edit self) {
-  pose = @mechanism.pose() else return
+fn Rig.record(edit self, mechanism: Mechanism) {
+  pose = mechanism.pose() else return
   @swings.watch(pose)
   if @trail.last() is some(last) and pose.distance_to(last) < trail_spacing { return }
   if @trail.size == trail_size { _ = @trail.remove(0) }

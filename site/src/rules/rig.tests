@@ -1,5 +1,7 @@
 import ./lengths { moving_links }
+import ./mechanism { Coarse, coarse_lengths }
 import ./motion
+import ./vector { heading }
 
 const rocker = Lengths(80, 60, 55, 45)
 
@@ -55,4 +57,28 @@ test "the swings keep up where the tip all but hits the output's pivot" {
   expect_motor_shows_fates(Lengths(200, 199, 200, 200))
   expect_motor_shows_fates(Lengths(200, 200, 199, 200))
   expect_motor_shows_fates(Lengths(200, 200, 10, 10))
+}
+
+test "a hand leads the input to its own angle, unless a stop is in the way" (
+  lengths: Lengths,
+  hands: List<u16>,
+) {
+  if lengths.slack() <= 0 { return }
+  var rig = Rig(Mechanism(lengths, 45.0))
+  for hand in hands[..min(hands.size, 4)] {
+    rig.steer(F64(hand % 360) - 180.0)
+    gap = heading(rig.mechanism.degrees()) - heading(F64(hand % 360) - 180.0)
+    expect gap.length() < 1e-9 or rig.mechanism.blockage() is not none
+  }
+}
+
+test "either choice at a stop leaves the input free to turn" (
+  sizes: (Coarse, Coarse, Coarse, Coarse),
+  direction: Direction,
+  rebounds: Bool,
+) {
+  var rig = Rig(Mechanism(coarse_lengths(sizes), 45.0))
+  rig.turn(direction, 180.0)
+  if rebounds and rig.mechanism.can_rebound() { rig.rebound() } else { rig.push_through() }
+  expect rig.mechanism.blockage() is none
 }
