@@ -7,7 +7,6 @@ import ../figure/sliders { Sliders }
 import ../figure/stage { Stage }
 import ../figure/state { bench }
 import ../rules/lengths { Lengths }
-import ../rules/mechanism { Mechanism }
 import ../rules/pose { Pose }
 import ../rules/vector { Vector }
 import ./chapter { Section }
@@ -43,7 +42,7 @@ pub view Assemblies() {
           view behind(pose, view_from) {
             <Construction
               pose={pose}
-              twin={twin_of(@linkage.mechanism) else pose}
+              twin={@linkage.mechanism.twin() else pose}
               view_from={view_from}
             />
           }
@@ -71,16 +70,11 @@ pub view Assemblies() {
       <p>
         "A real machine lets its momentum decide. The ones on this page stop and ask you, unless "
         "the motor is running with its flywheel on. Either way, the corner of the picture "
-        "announces every switch."
+        "announces every switch. Stretching a link never makes one, but it can throw a pin a long "
+        "way, as when the input's tip passes the output's pivot. The corner announces that too."
       </p>
     </div>
   </Section>
-}
-
-fn twin_of(mechanism: Mechanism) -> Pose? {
-  var twin = copy mechanism
-  twin.reassemble()
-  twin.pose()
 }
 
 view Construction(pose: Pose, twin: Pose, view_from: Camera) {

@@ -1,5 +1,5 @@
 import test_tabs
-import ../reader { open_chapter }
+import ../reader { Reader, is_at, open_chapter }
 
 with test_tabs
 
@@ -49,4 +49,35 @@ test "the examples do what their names say" {
   reader.click("A short ground")
   reader.turn("clockwise", 24)
   expect reader.texts(".dials dd") == ["Full turn", "Full turn", "Full turn"]
+}
+
+// The tip is on the ground line, 80 mm from the input's pivot and 1 mm beyond the output's.
+fn open_nearly_folded_kite() -> Reader {
+  reader = open_chapter("bars")
+  reader.click("A short ground")
+  reader.turn("clockwise", 8)
+  reader.set(:coupler, 90)
+  reader.set(:ground, 79)
+  expect is_at(reader.bar(:output, 79)[1], 79.5, -90.0) and reader.count(".jumped") == 0
+  reader
+}
+
+test "a stretch that throws the elbow across the ground line is announced" {
+  reader = open_nearly_folded_kite()
+  reader.set(:ground, 81)
+  expect is_at(reader.bar(:output, 81)[1], 80.5, 90.0)
+  expect reader.texts("[role=status].assembly p")
+    == ["In its right-hand assembly", "Jump 1: a stretch threw the elbow 180 mm"]
+}
+
+test "so is each half of that throw, and the notice stays until an example is set up" {
+  reader = open_nearly_folded_kite()
+  reader.set(:ground, 80)
+  expect reader.text(".jumped") == "Jump 1: a stretch threw the elbow 128 mm"
+  reader.set(:ground, 81)
+  reader.set(:ground, 82)
+  reader.turn("clockwise", 1)
+  expect reader.text(".jumped") == "Jump 2: a stretch threw the elbow 127 mm"
+  reader.click("A short input")
+  expect reader.count(".jumped") == 0
 }

@@ -11,7 +11,7 @@ p {
 }
 
 b { font-weight: 600 }
-.switched { color: var(--ink); animation: flash 1.6s ease-in }
+.switched, .jumped { color: var(--ink); animation: flash 1.6s ease-in }
 
 @keyframes flash {
   from, 30% { background: light-dark(#ffd84d, #6b5400) }

@@ -1,4 +1,4 @@
-// Names the assembly that a mechanism is in, and announces each switch.
+// Names the assembly that a mechanism is in, and announces each switch and each jump.
 import ../rules/mechanism { Mechanism, SwitchCause }
 
 table explain(cause: SwitchCause) -> Str {
@@ -17,5 +17,10 @@ pub view AssemblyBadge(mechanism: Mechanism) {
         <span>"Switch {mechanism.switch_count}: {explain(cause)}"</span>
       }
     </p>
+    if mechanism.last_jump is some(jump) {
+      <p key={mechanism.jump_count} class="jumped">
+        "Jump {mechanism.jump_count}: a stretch threw the {jump.pin.name} {jump.millimeters} mm"
+      </p>
+    }
   </div>
 }

@@ -1,4 +1,5 @@
 // A linkage in one position, and every way that it can leave that position.
+import ./jump { Jump }
 import ./lengths { Lengths }
 import ./motion
 import ./pose { Assembly, Half, Pose }
@@ -15,6 +16,8 @@ pub type Mechanism {
   pub readonly assembly: Assembly = :right,
   pub readonly switch_count: Int = 0,
   pub readonly last_switch: SwitchCause? = none,
+  pub readonly jump_count: Int = 0,
+  pub readonly last_jump: Jump? = none,
   // The input's angle from the ground line. It's kept while a change of length puts it out of
   // reach, so that undoing the change restores the position.
   wanted_angle: Opening,
@@ -22,6 +25,7 @@ pub type Mechanism {
   // It starts out right-handed, so its assembly has to agree with the switches that the page shows.
   claim @switch_count >= 0 and (@assembly == :right) == (@switch_count % 2 == 0)
   claim (@last_switch is none) == (@switch_count == 0)
+  claim @jump_count >= 0 and (@last_jump is none) == (@jump_count == 0)
 
 pub fn Mechanism.new(lengths: Lengths, degrees: F64) -> Mechanism {
   signed = turn_between(0.0, degrees)
@@ -36,7 +40,11 @@ pub fn Mechanism.can_move(self) -> Bool { @lengths.slack() > 0 }
 
 // The input's angle from the ground line, on whichever side it is.
 pub fn Mechanism.opening(self) -> Opening {
-  claim inner_limit(@lengths).degrees <= result <= outer_limit(@lengths).degrees
+  spec low = inner_limit(@lengths).degrees
+  spec high = outer_limit(@lengths).degrees
+  claim low <= result <= high
+  claim result
+    == if @wanted_angle < low { low } else if @wanted_angle > high { high } else { @wanted_angle }
 
   min(max(@wanted_angle, inner_limit(@lengths).degrees), outer_limit(@lengths).degrees)
 }
@@ -50,8 +58,20 @@ pub fn Mechanism.pose(self) -> Pose? {
   claim (result is none) == (motion.classify(@lengths) == :no_loop)
   claim if result is some(pose) { pose.lengths == @lengths and pose.is_in(@assembly) }
 
+  @pose_in(@assembly)
+}
+
+// The other assembly's pose, with the input where it is.
+pub fn Mechanism.twin(self) -> Pose? {
+  claim (result is none) == (@pose() is none)
+  claim if result is some(twin) { twin.lengths == @lengths and twin.is_in(@assembly.other()) }
+
+  @pose_in(@assembly.other())
+}
+
+fn Mechanism.pose_in(self, assembly: Assembly) -> Pose? {
   if @lengths.slack() < 0 { return none }
-  Pose(@lengths, travel.diagonal_at(@lengths, @opening()), @half, @assembly)
+  Pose(@lengths, travel.diagonal_at(@lengths, @opening()), @half, assembly)
 }
 
 // The direction that takes the input toward its outer limit.
@@ -112,6 +132,7 @@ pub fn Mechanism.turn(edit self, direction: Direction, degrees: F64) {
   require 0.0 <= degrees <= 180.0
   claim @lengths == old @lengths
   claim @assembly == old @assembly and @switch_count == old @switch_count
+  claim @last_jump == old @last_jump
   claim if @can_move() {
     @has_turned(old self, direction, degrees)
   } else {
@@ -135,11 +156,34 @@ pub spec fn Mechanism.has_stayed(self, before: Mechanism) -> Bool {
   @opening() == before.opening() and (@half == before.half or is_on_ground_line)
 }
 
+// The input is as near its old angle as it can be, and a jump is recorded just when there's one.
+pub spec fn Mechanism.is_stretch_of(self, before: Mechanism) -> Bool {
+  is_smooth = if before.pose() is some(from) and @pose() is some(to) and @twin() is some(twin) {
+    jump.stays_near(from, to) and jump.keeps_its_side(from, to, twin)
+  } else {
+    true
+  }
+
+  @half == before.half
+    and @wanted_angle == before.wanted_angle
+    and @jump_count == before.jump_count + (if is_smooth { 0 } else { 1 })
+}
+
+// Stretches the links, and records any jump that this causes.
 pub fn Mechanism.resize(edit self, lengths: Lengths) {
   claim @lengths == lengths
   claim @assembly == old @assembly and @switch_count == old @switch_count
+  claim @is_stretch_of(old self)
 
+  before = @pose()
   @lengths = lengths
+  if before is some(from)
+      and @pose() is some(to)
+      and @twin() is some(twin)
+      and jump.find(from, to, twin) is some(found) {
+    @jump_count += 1
+    @last_jump = found
+  }
 }
 
 // Moves to one of the essay's examples. They're all right-handed, so this may be a switch too.

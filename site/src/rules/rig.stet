@@ -56,6 +56,11 @@ pub fn Rig.new(mechanism: Mechanism) -> Rig {
 pub fn Rig.resize(edit self, lengths: Lengths) {
   claim @mechanism.lengths == lengths
   claim @mechanism.assembly == old @mechanism.assembly
+  claim if lengths == old @mechanism.lengths {
+    identical(self, old self)
+  } else {
+    @mechanism.is_stretch_of(old @mechanism)
+  }
 
   if lengths == @mechanism.lengths { return }
   @mechanism.resize(lengths)
