@@ -39,10 +39,13 @@ pub view Guess() {
   live linkage = bench("guess", Mechanism(puzzles[0], starting_angle), starts_with_flywheel: true)
   live is_guessing = @game.phase == :guessing
 
+  // The linkage that the reader cranks is the one that's marked.
+  tested claim @game.locked is none or @game.locked == @linkage.lengths
+
   fn advance() {
     match @game.phase {
       :guessing => @game.lock_in(@linkage.lengths)
-      :cranking => @game.mark(@linkage.lengths)
+      :cranking => @game.mark()
       :marked => {
         @game.next_round()
         @linkage.stop_motor()
@@ -86,7 +89,7 @@ pub view Guess() {
           <Dials swings={@linkage.rig.swings}/>
         }
         <div class="outcome" aria-live="polite">
-          if not @is_guessing { <Marks game={@game} lengths={@linkage.lengths}/> }
+          if not @is_guessing { <Marks game={@game}/> }
           if @game.phase == :cranking { <p>"The crank is free. Turn it until you're sure."</p> }
           if @game.phase == :marked { <Verdict lengths={@linkage.lengths}/> }
         </div>
@@ -107,7 +110,7 @@ view Score(game: Quiz) {
   <div class="score">
     <b>"Linkage {game.round() + 1}"</b>
     if not game.marks.is_empty() {
-      <span>"{game.marks.count(mark => mark)} of {game.marks.size} right"</span>
+      <span>"{game.score()} of {game.marks.size} right"</span>
     }
   </div>
 }
@@ -123,16 +126,13 @@ view Picker(link: Link, chosen: Fate?, on.pick: Fate) {
   </div>
 }
 
-view Marks(game: Quiz, lengths: Lengths) {
+view Marks(game: Quiz) {
   <ul class="marks">
     for link in moving_links {
       guess = game.guesses.get(link) else continue
-      (mark, fate) = if game.phase != :marked {
-        (Mark.pending, guess)
-      } else if game.is_right(lengths, link) {
-        (Mark.right, guess)
-      } else {
-        (Mark.wrong, motion.fate(lengths, link))
+      (mark, fate) = match game.answer(link) {
+        none => (Mark.pending, guess)
+        some(answer) => (if answer == guess { Mark.right } else { Mark.wrong }, answer)
       }
       <li class={mark.name}>
         <Icon name={mark.icon}/>

@@ -88,3 +88,32 @@ test "the right answers to the set puzzles score in full, and random puzzles fol
   reader.click("Show the answer")
   expect reader.text(".score span") == "8 of 9 right"
 }
+
+test "a tag that's still held when the guess is locked in no longer stretches its link" {
+  reader = open_chapter("guess")
+  for link in ["input", "coupler", "output"] { reader.pick(link, "Rocks") }
+  reader.grab(".tag.link-ground")
+  tag = reader.middle_of(".tag.link-ground")
+  reader.tab.point_at(reader.find(".stage"), tag.x + 20.0, tag.y)
+  held = reader.text(".tag.link-ground")
+  reader.tab.press_in(reader.find(".advance"), "enter")
+  reader.tab.point_at(reader.find(".stage"), tag.x + 90.0, tag.y)
+  expect reader.text(".advance") == "Show the answer" and reader.count(".held") == 1
+  expect held != "ground 120" and reader.text(".tag.link-ground") == held
+}
+
+test "one wrong link loses the round, whichever it is, and the score is kept" {
+  reader = open_chapter("guess")
+  for (input, coupler, output, score) in [
+    ("Spins", "Rocks", "Rocks", "1 of 1 right"),
+    ("Spins", "Rocks", "Rocks", "1 of 2 right"),
+    ("Spins", "Rocks", "Spins", "1 of 3 right"),
+    ("Rocks", "Spins", "Jams", "1 of 4 right"),
+  ] {
+    reader.commit(input, coupler, output)
+    reader.click("Show the answer")
+    expect reader.count(".marks .wrong") == if score == "1 of 1 right" { 0 } else { 1 }
+    reader.click("Next linkage")
+    expect reader.text(".score span") == score
+  }
+}
