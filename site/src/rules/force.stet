@@ -14,8 +14,10 @@ pub fn transmission_angle(pose: Pose) -> F64 {
 
 // The angle between two sides of a triangle, by the law of cosines.
 pub fn corner_angle(first: Int, second: Int, opposite: F64) -> F64 {
+  claim 0.0 <= result <= 180.0
+
   cosine = (F64(first * first + second * second) - opposite * opposite) / F64(2 * first * second)
-  cosine.clamp(-1.0, 1.0).acos().to_degrees()
+  travel.up_to_half_turn(cosine.clamp(-1.0, 1.0).acos().to_degrees())
 }
 
 // The least and the greatest transmission angle that a linkage meets.

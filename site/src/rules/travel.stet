@@ -76,7 +76,11 @@ pub fn angle_at(lengths: Lengths, diagonal: F64) -> Opening {
   (least, most) = (F64(lengths.ground - lengths.input), F64(lengths.ground + lengths.input))
   opened = max(diagonal * diagonal - least * least, 0.0)
   left = max(most * most - diagonal * diagonal, 0.0)
-  degrees = 2.0 * opened.sqrt().atan2(left.sqrt()).to_degrees()
+  up_to_half_turn(2.0 * opened.sqrt().atan2(left.sqrt()).to_degrees())
+}
+
+// Gives the prover the range of an angle that trigonometry has already put in that range.
+pub fn up_to_half_turn(degrees: F64) -> Opening {
   degrees.max_ignoring_nan(0.0).min_ignoring_nan(180.0)
 }
 

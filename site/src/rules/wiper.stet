@@ -2,6 +2,7 @@
 import ./force { least_good_angle }
 import ./lengths { Lengths, Link, min_length, moving_links, nearest_length }
 import ./motion
+import ./pose
 
 pub const sweep_tolerance = 1.0
 
@@ -25,22 +26,73 @@ pub fn measure(lengths: Lengths) -> Performance? {
   // The output turns back where the input and the coupler are in line, stretched out or folded.
   far = force.corner_angle(lengths.ground, lengths.output, F64(lengths.coupler + lengths.input))
   near = force.corner_angle(lengths.ground, lengths.output, F64(lengths.coupler - lengths.input))
-  Performance {
-    sweep: (far - near).round_to(1),
-    worst_angle: (force.worst_angle(lengths) * 10.0).floor() / 10.0,
-  }
+  in_tenths(far - near, force.worst_angle(lengths))
+}
+
+fn in_tenths(sweep: F64, worst_angle: F64) -> Performance {
+  Performance { sweep: sweep.round_to(1), worst_angle: (worst_angle * 10.0).floor() / 10.0 }
 }
 
 pub fn Performance.covers(self, job: Job) -> Bool { (@sweep - job.sweep).abs() <= sweep_tolerance }
 pub fn Performance.pushes_well(self) -> Bool { @worst_angle >= least_good_angle }
 
+// The angle between the output's two ends of travel, before any rounding.
+spec fn exact_sweep(lengths: Lengths) -> F64 {
+  Lengths { ground, input, coupler, output } = lengths
+  force.corner_angle(ground, output, F64(coupler + input))
+    - force.corner_angle(ground, output, F64(coupler - input))
+}
+
+// The elbow is at its narrowest and its widest when the input lies along the ground line.
+spec fn stays_clear_of_line(lengths: Lengths, degrees: F64) -> Bool {
+  Lengths { ground, input, coupler, output } = lengths
+  degrees <= force.corner_angle(coupler, output, F64(ground - input)) <= 180.0 - degrees
+    and degrees <= force.corner_angle(coupler, output, F64(ground + input)) <= 180.0 - degrees
+}
+
+// The claims spell out the brief's figures, so that a slip in a constant can't change both. A sweep
+// that's out by just under 1.05 degrees is shown as out by 1.0, and so it passes.
 pub fn is_accepted(job: Job, lengths: Lengths) -> Bool {
+  spec miss = (exact_sweep(lengths) - job.sweep).abs()
+  claim if result { miss <= 1.050001 and stays_clear_of_line(lengths, 39.999999) }
+  claim if motion.classify(lengths) == :crank_rocker
+      and miss <= 1.049999
+      and stays_clear_of_line(lengths, 40.000001) {
+    result
+  }
+
+  claim if result { motion.classify(lengths) == :crank_rocker }
+
   // No design is accepted whose motor would stall, or whose blade would go right round.
   claim if result {
     motion.fate(lengths, :input) == :spins and motion.fate(lengths, :output) == :rocks
   }
 
+  proof if motion.classify(lengths) == :crank_rocker {
+    prove pose.shortest_diagonal(lengths) == lengths.ground - lengths.input
+    prove pose.longest_diagonal(lengths) == lengths.ground + lengths.input
+    rounding_keeps_marks(job, exact_sweep(lengths), force.worst_angle(lengths))
+  }
+
   measure(lengths) is some(performance) and performance.covers(job) and performance.pushes_well()
+}
+
+proof fn rounding_keeps_marks(job: Job, sweep: F64, worst_angle: F64) {
+  require -181.0 <= sweep <= 181.0, -1.0 <= worst_angle <= 181.0
+
+  spec shown = in_tenths(sweep, worst_angle)
+  claim if shown.covers(job) { (sweep - job.sweep).abs() <= 1.050001 }
+  claim if (sweep - job.sweep).abs() <= 1.049999 { shown.covers(job) }
+  claim if shown.pushes_well() { worst_angle >= 39.9999999 }
+  claim if worst_angle >= 40.0000001 { shown.pushes_well() }
+}
+
+// Each job can be done, and none is done at the start.
+pub proof fn jobs_are_fair() {
+  claim is_accepted(:tractor, Lengths(Job.tractor.start.ground, 34, 96, 69))
+  claim is_accepted(:van, Lengths(Job.van.start.ground, 44, 129, 69))
+  claim is_accepted(:car, Lengths(Job.car.start.ground, 41, 155, 58))
+  claim every job: Job { not is_accepted(job, job.start) }
 }
 
 // Some accepted designs for each job, which are found when the page is built.
@@ -74,6 +126,8 @@ pub data Hint { link: Link, is_too_short: Bool }
 
 // Rules of thumb can lead round in circles, so a hint points toward a design that's known to work.
 pub fn hint(job: Job, lengths: Lengths) -> Hint? {
+  claim (result is none) == is_accepted(job, lengths)
+
   if is_accepted(job, lengths) { return none }
   design = nearest_design(job, lengths)
   link = try moving_links.max_by(each => change(lengths, design, each).abs())

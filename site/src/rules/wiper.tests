@@ -1,6 +1,7 @@
 import ./circuit { Circuit }
 import ./mechanism { Mechanism }
 import ./swings { Swings }
+import ./vector { Vector }
 
 test "each job starts unsolved, and has several designs" {
   expect Job.all.all(job => not is_accepted(job, job.start))
@@ -30,9 +31,50 @@ test "following the hints a millimeter at a time solves each job" (job: Job, any
   expect is_accepted(job, lengths)
 }
 
+test "the design that's shown is accepted, and fits the vehicle" (job: Job, anywhere: Lengths) {
+  design = nearest_design(job, anywhere)
+  expect is_accepted(job, design) and design.ground == job.start.ground
+}
+
 test "the brief's limits are met exactly at the figures that it gives" {
   sweeps = [58.9, 59.0, 61.0, 61.1].map(sweep => Performance { sweep, worst_angle: 45.0 })
   expect sweeps.map(performance => performance.covers(:tractor)) == [false, true, true, false]
   expect Performance { sweep: 60.0, worst_angle: 40.0 }.pushes_well()
   expect not Performance { sweep: 60.0, worst_angle: 39.9 }.pushes_well()
+}
+
+// Where the elbow is, seen from the wiper's shaft, when it's this far from the motor.
+fn elbow_at(ground: Int, output: Int, reach: Int) -> Vector {
+  x = F64(reach * reach - output * output - ground * ground) / F64(2 * ground)
+  Vector(x, (F64(output * output) - x * x).sqrt())
+}
+
+// The cosine of the elbow's angle, with the tip this far from the shaft.
+fn elbow_cosine(coupler: Int, output: Int, gap: Int) -> F64 {
+  F64(coupler * coupler + output * output - gap * gap) / F64(2 * coupler * output)
+}
+
+// The brief, worked out with none of the page's code. It gives the sweep if the rest is met.
+fn plain_sweep(ground: Int, input: Int, coupler: Int, output: Int) -> F64? {
+  cosine_of_40 = 0.766044443118978
+  if input >= min(ground, min(coupler, output)) { return none }
+  if elbow_cosine(coupler, output, ground - input) > cosine_of_40 { return none }
+  if elbow_cosine(coupler, output, ground + input) < -cosine_of_40 { return none }
+  chord = elbow_at(ground, output, coupler + input) - elbow_at(ground, output, coupler - input)
+  2.0 * (chord.length() / F64(2 * output)).asin().to_degrees()
+}
+
+test "every design that the sliders allow is judged as the brief says, and none sweeps 100°" {
+  set_time_limit(2m)
+  (job, ground, wanted) = each((Job.tractor, 120, 60.0), (Job.van, 140, 80.0), (Job.car, 160, 90.0))
+  for input in 10..=200 {
+    for coupler in 10..=200 {
+      for output in 10..=200 {
+        sweep = plain_sweep(ground, input, coupler, output) else 0.0
+        expect is_accepted(job, Lengths(ground, input, coupler, output))
+          == ((sweep - wanted).abs() < 1.05)
+        expect sweep < 98.95
+      }
+    }
+  }
 }
