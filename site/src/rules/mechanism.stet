@@ -36,7 +36,11 @@ pub fn Mechanism.new(lengths: Lengths, degrees: F64) -> Mechanism {
   }
 }
 
-pub fn Mechanism.can_move(self) -> Bool { @lengths.slack() > 0 }
+pub fn Mechanism.can_move(self) -> Bool {
+  claim result == (motion.fate(@lengths, :input) != :jams)
+
+  @lengths.slack() > 0
+}
 
 // The input's angle from the ground line, on whichever side it is.
 pub fn Mechanism.opening(self) -> Opening {
@@ -89,6 +93,14 @@ pub fn Mechanism.limit_ahead(self, direction: Direction) -> Limit {
 
 // Whether the input is resting against a stop that's in this direction.
 pub fn Mechanism.is_blocked(self, direction: Direction) -> Bool {
+  claim if result { @room_to_turn(direction).abs() <= rounding }
+
+  proof travel.stops_leave_no_room(
+    inner_limit(@lengths),
+    outer_limit(@lengths),
+    @opening(),
+    direction == @outward(),
+  )
   limit = @limit_ahead(direction)
   @can_move() and limit.stop is not none and limit.degrees == @opening()
 }

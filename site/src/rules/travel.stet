@@ -144,3 +144,9 @@ pub fn advance(
 spec fn rests_against(limit: Limit, opening: Opening) -> Bool {
   limit.stop is not none and limit.degrees == opening
 }
+
+pub proof fn stops_leave_no_room(inner: Limit, outer: Limit, from: Opening, is_outward: Bool) {
+  claim if rests_against(if is_outward { outer } else { inner }, from) {
+    room(inner, outer, from, is_outward).abs() <= rounding
+  }
+}
