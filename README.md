@@ -18,19 +18,44 @@ experimental, and this one has been tried only in Chromium.
 
 ## The rules that it keeps
 
-The proofs are about the code in site/src/rules. That the page draws and says what that code works
-out is only tested, by reading its figures back.
+The proofs are about the code in site/src/rules, and about calls that return. That the page draws and
+says what that code works out is only tested, by reading its figures back. The prover can't follow
+trigonometry, so wherever an angle is worked out from lengths, or a position from an angle, that step
+is only tested.
 
 **Links keep their lengths.** It's proved, rounding included, that in every position each link is
-within a thousandth of a millimeter of its length, and that turning never changes a length. It's only
-tested that the input is at the angle shown, and that no pin jumps as it turns.
+within a thousandth of a millimeter of its length, and that no turn, by hand or motor, and no choice
+at a stop changes a length.
+
+**The input goes where it's turned, and never skips a stop.** It's proved that its angle changes by
+the amount of a turn, to a billionth of a degree, or else that it comes to rest against the first stop
+on the way. A key, a hand and a frame of the motor each make one such turn, and the motor never slows
+to a halt short of a stop. It's also proved that an input that can move has a dead point just when it
+rocks, and a change point just when the linkage is borderline. The stops' angles are tested, for every
+stop that there can be. It's only tested that the tip is drawn at the input's angle, that no pin jumps
+as it turns, which way a hand leads it, and how far it moves on after a choice at a stop.
 
 **The mechanism never flips silently.** It stops at each dead point and change point and asks, unless
 its motor is running with the flywheel on. The picture's corner names the assembly, and announces each
 switch. It's proved that the elbow is on its assembly's side of the diagonal, or on that line to
 within rounding. It's also proved that turning, stretching and a motor with no flywheel never change
-the assembly, and that pushing through, repinning the elbow and setting up an example each record the
-switch that they make. Where the stops are, and the announcing itself, are only tested.
+the assembly, that pushing through and a flywheel change it only at a stop, and that they, repinning
+the elbow and setting up an example each record the switch that they make. The announcing itself is
+only tested.
+
+**Nor does a stretch throw a pin silently.** It's proved that a stretch leaves the input at the angle
+that it was last turned to, or as near as the stops allow. Even so it can throw a pin, as when the tip
+passes the output's pivot and the elbow swings right round, still in the same assembly. So every
+stretch is measured, and the corner announces a *jump* if either of these happens:
+
+- A pin moves more than twice the total change in the lengths, plus a quarter of its arm. The tip's
+  arm is the input, and the elbow's is the output.
+- The elbow ends further from its old place than the other assembly's would have, by more than a
+  quarter of the output.
+
+It's proved that a jump is recorded just then, and that turning doesn't clear it. The measuring of
+distances, and the pin and the figure that the notice gives, are only tested. Nothing is measured when
+the loop comes apart or closes again, since there's only one drawing, or when an example is set up.
 
 **The type of motion is exact, and borderline cases are named.** It's decided in whole numbers. It's
 proved that a link is said to spin just when the other two can bridge every gap that it opens, and to
@@ -42,11 +67,24 @@ round, and compare what spins.
 **Lengths that can't form a loop get an explanation.** It's proved that there's no position to draw
 just when the loop can't close. The explanation's words and sums are only tested.
 
-It's also proved that a locked-in guess takes no new picks and can't be marked twice in a row, and
-that no wiper is accepted unless its input spins and its output rocks. The pen's curves, the dials,
-the transmission angle and its shading, the shapes on the map, and the wiper's sweep and hints are only
-tested. The essay's remarks on history and on real machines are neither, and its limit of 100° on a
-wiper's sweep was checked once, by a search of all lengths that isn't kept here.
+**The game marks fairly.** It's proved that a guess can be locked in just when it's complete and the
+loop closes, and that it then takes no new picks. A round gets one mark, which is right just when all
+three guesses match the motion of the lengths that were locked in. The game gives out no answer before
+that, and the next round keeps the marks and the score. That the linkage on show still has those
+lengths is checked after each event in the tests, and isn't proved.
+
+**A wiper is accepted just when it meets the brief.** It's proved that it's accepted just when it's a
+crank-rocker, its sweep is within 1.05° of the job's, and its elbow is 40° or more from in line
+with the input at 0° and at 180°, all give or take a millionth of a degree. Its input then spins and
+its output rocks. It's also proved that each job has an accepted design, and starts without one. Those
+claims share the law of cosines with the code, so a test also judges every design that the sliders
+allow against a plain version of the brief. That the elbow is at its worst in those two positions, and
+that the sweep is what the output swings through, are only tested.
+
+The pen's curves, the dials, the transmission angle and its shading, the shapes on the map, and where
+the wiper's hints lead are only tested. So is the essay's limit of 100° on a wiper's sweep, for every
+design that fits the three vehicles. Its remarks on history and on real machines are neither proved
+nor tested.
 
 ## Choices that the brief left open
 
@@ -54,6 +92,9 @@ wiper's sweep was checked once, by a search of all lengths that isn't kept here.
   linkage *jams* when its longest link equals the other three. That one closes, so it's drawn, flat.
 - The assemblies are called right-hand and left-hand, by the turn at the elbow. The usual "open" and
   "crossed" don't stay true all the way round.
+- A stretch that throws a pin is allowed, and announced. Holding the elbow still would mean changing
+  the assembly, and then undoing a stretch might not restore the position. The latest jump stays on
+  show until an example is set up.
 - Force passes poorly where the transmission angle is under 40° or over 140°.
 - A wiper has to be a crank-rocker, so a change point is refused. Its sweep is judged at the tenth of
   a degree that's shown.
