@@ -66,3 +66,18 @@ test "a tag follows its own link's direction, and ignores a drag across it" {
   reader.tab.point_at(reader.find(".stage"), tag.x + 3.0 * step, tag.y - step)
   expect reader.texts(".length") == ["100 mm", "50 mm", "110 mm", "80 mm"]
 }
+
+// This input stops at exactly 90 degrees.
+test "a hand that goes on round past a stop doesn't snatch the input back" {
+  reader = open_chapter("bars")
+  reader.set_all(Lengths(80, 60, 55, 45))
+  wait(2s)
+  reader.grab(".crank")
+  for degrees in [120, 200, 280, 355, 5, 60, 120] {
+    reader.move_to(heading(F64(degrees)) * 50.0, 80)
+    expect reader.text(".angle") == "Input at 90°"
+  }
+
+  reader.move_to(heading(40.0) * 50.0, 80)
+  expect reader.text(".angle") == "Input at 40°"
+}
