@@ -72,6 +72,32 @@ test "a hand leads the input to its own angle, unless a stop is in the way" (
   }
 }
 
+type Stroke = Int where -179 <= it <= 179
+
+test "the input goes only where a hand carries it, and leaves a stop as the hand passes" (
+  sizes: (Coarse, Coarse, Coarse, Coarse),
+  strokes: List<Stroke>,
+) {
+  var rig = Rig(Mechanism(coarse_lengths(sizes), 45.3))
+  pose = rig.mechanism.pose() else return
+  var hand = pose.tip.degrees()
+  for stroke in strokes[..min(strokes.size, 12)] {
+    before = copy rig.mechanism
+    rig.steer(hand + F64(stroke))
+    turned = turn_between(before.degrees(), rig.mechanism.degrees())
+    expect F64(min(stroke, 0)) - 0.02 <= turned <= F64(max(stroke, 0)) + 0.02
+
+    // This is how far along the stroke the hand meets the input.
+    meeting = turn_between(hand, before.degrees()) * (if stroke < 0 { -1.0 } else { 1.0 })
+    direction = if stroke < 0 { Direction.clockwise } else { :counterclockwise }
+    hand += F64(stroke)
+    if before.can_move() and -0.001 < meeting < F64(stroke.abs()) - 0.001 {
+      expect turn_between(hand, rig.mechanism.degrees()).abs() < 1e-9
+        or rig.mechanism.is_blocked(direction)
+    }
+  }
+}
+
 test "either choice at a stop leaves the input free to turn" (
   sizes: (Coarse, Coarse, Coarse, Coarse),
   direction: Direction,
