@@ -66,7 +66,7 @@ pub view Stage(
   fn follow(grip: Grip, motion: Vector) -> Grip {
     match grip {
       :crank(hand) => {
-        if can_crank { bench.steer((hand + motion).degrees()) }
+        if can_crank { bench.steer(hand.degrees(), (hand + motion).degrees()) }
         :crank(hand + motion)
       }
       :stretch(link, length, along) => {

@@ -25,7 +25,7 @@ pub helper bench(name: Literal, start: Mechanism, starts_with_flywheel: Bool = f
   pub fn reassemble() { @rig.reassemble() }
   pub fn push_through() { @rig.push_through() }
   pub fn rebound() { @rig.rebound() }
-  pub fn steer(degrees: F64) { @rig.steer(degrees) }
+  pub fn steer(from: F64, to: F64) { @rig.steer(from, to) }
   pub fn set_flywheel(is_on: Bool) { @has_flywheel = is_on }
 
   pub fn turn(direction: Direction, degrees: F64) {

@@ -103,11 +103,13 @@ pub fn Rig.turn(edit self, direction: Direction, degrees: F64) {
   @record(copy @mechanism)
 }
 
-// Turns the input toward a hand that's at this angle.
-pub fn Rig.steer(edit self, degrees: F64) {
-  spec needed = turn_between(old @mechanism.degrees(), degrees)
+// Turns the input after a hand that has moved from one angle to another. A hand can slip on past a
+// stop, and the input then waits there until the hand comes back over it.
+pub fn Rig.steer(edit self, from: F64, to: F64) {
+  spec needed = turn_between(old @mechanism.degrees(), to)
   spec toward = if needed < 0.0 { Direction.clockwise } else { :counterclockwise }
-  spec has_slipped = needed.abs() > 90.0 and old @mechanism.blockage() is not none
+  spec has_slipped =
+    old @mechanism.blockage() is not none and not is_part_of(needed, turn_between(from, to))
   claim if has_slipped {
     identical(self, old self)
   } else {
@@ -117,11 +119,15 @@ pub fn Rig.steer(edit self, degrees: F64) {
   claim @mechanism.lengths == old @mechanism.lengths
   claim @mechanism.assembly == old @mechanism.assembly
 
-  turn = turn_between(@mechanism.degrees(), degrees)
-
-  // A hand that has slipped far past a stop mustn't whip the input round the other way.
-  if turn.abs() > 90.0 and @mechanism.blockage() is not none { return }
+  turn = turn_between(@mechanism.degrees(), to)
+  if @mechanism.blockage() is not none and not is_part_of(turn, turn_between(from, to)) { return }
   @turn(if turn < 0.0 { :clockwise } else { :counterclockwise }, turn.abs())
+}
+
+// Whether a turn goes the same way as a hand's stroke, and no further. The hand starts at the drawn
+// tip, which rounding puts a little off the input's angle.
+fn is_part_of(turn: F64, stroke: F64) -> Bool {
+  min(stroke, 0.0) - 0.01 <= turn <= max(stroke, 0.0) + 0.01
 }
 
 pub fn Rig.push_through(edit self) {

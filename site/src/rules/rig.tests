@@ -24,9 +24,13 @@ test "with no flywheel, the motor stalls at a dead point, and backs away when it
 
 test "a hand that goes on past a stop leaves the input there, until it comes back" {
   var rig = Rig(Mechanism(rocker, 0.0))
-  for degrees in [60.0, 120.0, 200.0, 280.0, 330.0] { rig.steer(degrees) }
-  expect rig.mechanism.degrees().is_near(90.0, 1e-9)
-  rig.steer(40.0)
+  hands = [0.0, 60.0, 120.0, 200.0, 280.0, 330.0, 40.0, 100.0]
+  for i in 1..hands.size {
+    rig.steer(hands[i - 1], hands[i])
+    expect rig.mechanism.degrees().is_near(if i == 1 { 60.0 } else { 90.0 }, 1e-9)
+  }
+
+  rig.steer(100.0, 40.0)
   expect rig.mechanism.degrees().is_near(40.0, 1e-9)
 }
 
@@ -66,7 +70,7 @@ test "a hand leads the input to its own angle, unless a stop is in the way" (
   if lengths.slack() <= 0 { return }
   var rig = Rig(Mechanism(lengths, 45.0))
   for hand in hands[..min(hands.size, 4)] {
-    rig.steer(F64(hand % 360) - 180.0)
+    rig.steer(rig.mechanism.degrees(), F64(hand % 360) - 180.0)
     gap = heading(rig.mechanism.degrees()) - heading(F64(hand % 360) - 180.0)
     expect gap.length() < 1e-9 or rig.mechanism.blockage() is not none
   }
@@ -83,7 +87,7 @@ test "the input goes only where a hand carries it, and leaves a stop as the hand
   var hand = pose.tip.degrees()
   for stroke in strokes[..min(strokes.size, 12)] {
     before = copy rig.mechanism
-    rig.steer(hand + F64(stroke))
+    rig.steer(hand, hand + F64(stroke))
     turned = turn_between(before.degrees(), rig.mechanism.degrees())
     expect F64(min(stroke, 0)) - 0.02 <= turned <= F64(max(stroke, 0)) + 0.02
 
