@@ -65,3 +65,14 @@ test "both circles pass through both elbows" {
     }
   }
 }
+
+test "a switch is announced even if an example with no loop comes in between" {
+  reader = open_chapter("bars")
+  reader.click("A long input")
+  reader.turn("counterclockwise", 6)
+  reader.click("Push through to left-hand")
+  reader.click("Pulled apart")
+  reader.click("A short input")
+  expect reader.texts(".assembly p > *")
+    == ["In its right-hand assembly", "Switch 2: a new example was set up"]
+}
