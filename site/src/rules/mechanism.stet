@@ -201,6 +201,7 @@ pub fn Mechanism.resize(edit self, lengths: Lengths) {
 // Moves to one of the essay's examples. They're all right-handed, so this may be a switch too.
 pub fn Mechanism.set_up(edit self, lengths: Lengths, degrees: F64) {
   claim @lengths == lengths and @assembly == :right
+  claim if @pose() is none { @assembly == old @assembly }
   claim @last_switch == if old @assembly == :right { none } else { some(SwitchCause.set_up) }
 
   example = Mechanism(lengths, degrees)
@@ -253,7 +254,10 @@ pub fn Mechanism.rebound(edit self) {
   if @can_rebound() { @half = @half.other() }
 }
 
+// A switch is announced with the drawing, so none may be made while there isn't one.
 fn Mechanism.switch(edit self, cause: SwitchCause) {
+  require @pose() is not none
+
   @assembly = @assembly.other()
   @switch_count += 1
   @last_switch = cause

@@ -117,3 +117,30 @@ fn creep(edit mechanism: Mechanism, direction: Direction, degrees: Int) {
     expect before.distance_to(mechanism.drawn()) < 25.0
   }
 }
+
+// The last of these can't form a loop.
+const examples = [Lengths(100, 40, 110, 80), Lengths(80, 60, 55, 45), Lengths(200, 10, 10, 10)]
+
+type ExampleNumber = Int where 0 <= it <= 2
+type Change = set_up(ExampleNumber) | stretch(ExampleNumber) | reassemble | turn | push_through
+
+test "a drawing in another assembly than the last one has a new switch to announce" (
+  changes: List<Change>,
+) {
+  var mechanism = Mechanism(examples[0], 45.0)
+  var last_drawn = copy mechanism
+  for change in changes {
+    match change {
+      :set_up(number) => mechanism.set_up(examples[number], 45.0)
+      :stretch(number) => mechanism.resize(examples[number])
+      :reassemble => if mechanism.can_move() { mechanism.reassemble() }
+      :turn => mechanism.turn(:clockwise, 170.0)
+      :push_through => mechanism.push_through()
+    }
+
+    if mechanism.pose() is none { continue }
+    expect mechanism.assembly == last_drawn.assembly
+      or mechanism.switch_count == last_drawn.switch_count + 1
+    last_drawn = mechanism
+  }
+}
