@@ -199,17 +199,29 @@ pub fn Mechanism.resize(edit self, lengths: Lengths) {
 }
 
 // Moves to one of the essay's examples. They're all right-handed, so this may be a switch too.
+// One that can't form a loop has no assembly, and leaves the switch to the next example.
 pub fn Mechanism.set_up(edit self, lengths: Lengths, degrees: F64) {
-  claim @lengths == lengths and @assembly == :right
-  claim if @pose() is none { @assembly == old @assembly }
-  claim @last_switch == if old @assembly == :right { none } else { some(SwitchCause.set_up) }
+  claim @lengths == lengths
+  claim @assembly == if @pose() is none { old @assembly } else { Assembly.right }
+  claim if old @assembly == :right { @last_switch is none }
+  claim if @assembly != old @assembly {
+    @switch_count == old @switch_count + 1 and @last_switch == :set_up
+  }
 
   example = Mechanism(lengths, degrees)
   if @assembly == :right {
     self = example
-  } else {
-    self = Mechanism { ..example, switch_count: @switch_count + 1, last_switch: :set_up }
+    return
   }
+
+  self = Mechanism {
+    ..example,
+    assembly: @assembly,
+    switch_count: @switch_count,
+    last_switch: @last_switch,
+  }
+
+  if @pose() is not none { @switch(:set_up) }
 }
 
 // Takes the elbow apart, and pins it again on the other side of the diagonal.
