@@ -84,3 +84,16 @@ test "a loop that's pulled flat while it runs jams, and one that's pulled apart 
   reader.set(:ground, 151)
   expect reader.count(".angle") == 0 and reader.tab.is_disabled(reader.labeled("Turn clockwise"))
 }
+
+// After a second the input is at 145 degrees, so the new dead point at 110 pushes it back.
+test "the motor stalls at a stop that a stretch brings up against it, and can then back away" {
+  reader = open_chapter("bars")
+  reader.click("Run")
+  wait(1s)
+  reader.set(:coupler, 40)
+  wait(1s)
+  expect reader.text(".angle") == "Input at 110°" and reader.text(".situation b") == "Dead point."
+  reader.click("Run")
+  wait(1s)
+  expect reader.text(".angle") != "Input at 110°" and reader.text(".run") == "Pause"
+}
