@@ -163,6 +163,11 @@ pub fn Rig.run(edit self, seconds: F64, has_flywheel: Bool) -> Bool {
   claim is_accounted_for(old @mechanism, @mechanism)
   claim (@mechanism.assembly != old @mechanism.assembly) == coasts
 
+  // However it came to be against a stop, only a flywheel takes it on without asking.
+  claim if not has_flywheel and old @mechanism.is_blocked(old @direction) {
+    not result and @mechanism.is_blocked(old @direction)
+  }
+
   if has_flywheel and @mechanism.is_blocked(@direction) { @mechanism.push_through() }
   if @mechanism.is_blocked(@direction) { @direction = @direction.reversed() }
   @turn(@direction, motor_step(@mechanism, seconds))
