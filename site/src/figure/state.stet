@@ -33,7 +33,10 @@ pub helper bench(name: Literal, start: Mechanism, starts_with_flywheel: Bool = f
     @rig.turn(direction, degrees)
   }
 
-  pub fn start_motor() { @running_bench = name }
+  pub fn start_motor() {
+    @rig.start(@has_flywheel)
+    @running_bench = name
+  }
 
   pub fn stop_motor() {
     if @running_bench == name { @running_bench = none }

@@ -148,14 +148,26 @@ pub fn Rig.rebound(edit self) {
   @leave_stop()
 }
 
-// Runs the motor, and returns false if it has stalled. It backs away from a stop that it starts at.
+// A motor with no flywheel backs away from a stop that it's started at.
+pub fn Rig.start(edit self, has_flywheel: Bool) {
+  claim identical(@mechanism, old @mechanism)
+
+  if not has_flywheel and @mechanism.is_blocked(@direction) { @direction = @direction.reversed() }
+}
+
+// Runs the motor, and returns false if it has stalled.
 pub fn Rig.run(edit self, seconds: F64, has_flywheel: Bool) -> Bool {
   require 0.0 <= seconds <= 1.0
 
   spec coasts = has_flywheel and old @mechanism.is_blocked(old @direction)
   spec start = if coasts { pushed(old @mechanism) } else { old @mechanism }
   claim @direction
-    == if start.is_blocked(old @direction) { (old @direction).reversed() } else { old @direction }
+    == if coasts and start.is_blocked(old @direction) {
+      (old @direction).reversed()
+    } else {
+      old @direction
+    }
+
   claim identical(@mechanism, turned(start, @direction, motor_step(start, seconds)))
   claim result
     == (@mechanism.can_move() and (has_flywheel or not @mechanism.is_blocked(@direction)))
@@ -168,8 +180,11 @@ pub fn Rig.run(edit self, seconds: F64, has_flywheel: Bool) -> Bool {
     not result and @mechanism.is_blocked(old @direction)
   }
 
-  if has_flywheel and @mechanism.is_blocked(@direction) { @mechanism.push_through() }
-  if @mechanism.is_blocked(@direction) { @direction = @direction.reversed() }
+  if has_flywheel and @mechanism.is_blocked(@direction) {
+    @mechanism.push_through()
+    if @mechanism.is_blocked(@direction) { @direction = @direction.reversed() }
+  }
+
   @turn(@direction, motor_step(@mechanism, seconds))
   @mechanism.can_move() and (has_flywheel or not @mechanism.is_blocked(@direction))
 }

@@ -7,6 +7,7 @@ const rocker = Lengths(80, 60, 55, 45)
 
 // Returns false if the motor stalls.
 fn Rig.run_for(edit self, seconds: Int, has_flywheel: Bool) -> Bool {
+  @start(has_flywheel)
   for _ in 0..seconds * 20 {
     if not @run(0.05, has_flywheel) { return false }
   }
