@@ -52,3 +52,15 @@ test "no force passes at a dead point, and there's no reading without a loop" {
   reader.set_all(Lengths(200, 20, 20, 20))
   expect reader.count(".reading") == 0 and reader.count(".chart") == 0
 }
+
+test "the reading never disagrees with its badge, at the limits or just beyond them" {
+  reader = open_chapter("pushing")
+
+  // By the law of cosines, this elbow is at 39.96 degrees.
+  reader.set_all(Lengths(120, 58, 167, 190))
+  expect reader.texts(".reading header > *") == ["39.9° at the elbow", "Poor"]
+
+  reader.set_all(Lengths(80, 60, 80, 60))
+  reader.turn("counterclockwise", 4)
+  expect reader.texts(".reading header > *") == ["140.0° at the elbow", "Good"]
+}
