@@ -69,7 +69,7 @@ view Reading(pose: Pose) {
 
   <div class="reading">
     <header>
-      <h3>"{degrees.to_fixed(1)}° at the elbow"</h3>
+      <h3>"{(F64(force.shown_tenths(pose)) / 10.0).to_fixed(1)}° at the elbow"</h3>
       if force.is_poor(pose) {
         <span class="badge danger">"Poor"</span>
       } else {

@@ -33,6 +33,14 @@ pub fn from_in_line(degrees: F64) -> F64 { min(degrees, 180.0 - degrees) }
 
 pub fn is_poor(pose: Pose) -> Bool { from_in_line(transmission_angle(pose)) < least_good_angle }
 
+// The transmission angle in the tenths of a degree that the page shows.
+pub fn shown_tenths(pose: Pose) -> Int {
+  claim is_poor(pose) == not (400 <= result <= 1400)
+  claim (F64(result) - 10.0 * transmission_angle(pose)).abs() <= 1.0
+
+  (10.0 * transmission_angle(pose)).round().to_int_clamped(0, 1800)
+}
+
 // The nearest that the coupler and the output ever come to being in line.
 pub fn worst_angle(lengths: Lengths) -> F64 {
   (narrowest, widest) = angle_range(lengths)
