@@ -69,8 +69,8 @@ view Reading(pose: Pose) {
 
   <div class="reading">
     <header>
-      <h3>"{(F64(force.shown_tenths(pose)) / 10.0).to_fixed(1)}° at the elbow"</h3>
-      if force.is_poor(pose) {
+      <h3>"{(F64(force.shown_tenths(degrees)) / 10.0).to_fixed(1)}° at the elbow"</h3>
+      if force.is_poor_angle(degrees) {
         <span class="badge danger">"Poor"</span>
       } else {
         <span class="badge success">"Good"</span>

@@ -2,7 +2,7 @@
 // which is called the transmission angle. It's best at 90 degrees, and useless at 0 and 180.
 import ./lengths { Lengths }
 import ./pose { Pose, longest_diagonal, shortest_diagonal }
-import ./travel { angle_at, inner_limit, outer_limit }
+import ./travel { angle_at, inner_limit, outer_limit, rounding }
 import ./vector { Vector, heading }
 
 // Designers keep the coupler and the output at least this far from being in line.
@@ -31,14 +31,21 @@ pub fn angle_range(lengths: Lengths) -> (F64, F64) {
 // An angle of 150 degrees is as bad as one of 30.
 pub fn from_in_line(degrees: F64) -> F64 { min(degrees, 180.0 - degrees) }
 
-pub fn is_poor(pose: Pose) -> Bool { from_in_line(transmission_angle(pose)) < least_good_angle }
+// A parallelogram can be at exactly 40 or 140 degrees, which is good whichever way it's rounded.
+pub fn is_poor_angle(degrees: F64) -> Bool { from_in_line(degrees) < least_good_angle - rounding }
 
-// The transmission angle in the tenths of a degree that the page shows.
-pub fn shown_tenths(pose: Pose) -> Int {
-  claim is_poor(pose) == not (400 <= result <= 1400)
-  claim (F64(result) - 10.0 * transmission_angle(pose)).abs() <= 1.0
+pub fn is_poor(pose: Pose) -> Bool { is_poor_angle(transmission_angle(pose)) }
 
-  (10.0 * transmission_angle(pose)).round().to_int_clamped(0, 1800)
+// A transmission angle in the tenths of a degree that the page shows. A poor one is never rounded
+// into the good range.
+pub fn shown_tenths(degrees: F64) -> Int {
+  require 0.0 <= degrees <= 180.0
+  claim is_poor_angle(degrees) == not (400 <= result <= 1400)
+  claim (F64(result) - 10.0 * degrees).abs() <= 1.0
+
+  nearest = (10.0 * degrees).round().to_int_clamped(0, 1800)
+  if not is_poor_angle(degrees) { return nearest }
+  if degrees < 90.0 { min(nearest, 399) } else { max(nearest, 1401) }
 }
 
 // The nearest that the coupler and the output ever come to being in line.
