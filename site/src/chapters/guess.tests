@@ -117,3 +117,31 @@ test "one wrong link loses the round, whichever it is, and the score is kept" {
     expect reader.text(".score span") == score
   }
 }
+
+// This parallelogram's coupler spins only when it's crossed, and a flywheel never crosses it.
+test "where the flywheel's route hides a spin, the game says how to find it" {
+  reader = open_chapter("guess")
+  reader.set_all(Lengths(50, 100, 50, 100))
+  reader.commit("Spins", "Spins", "Spins")
+  reader.tab.set_frame_rate(20)
+  reader.click("Run")
+  wait(6s)
+  expect reader.texts(".dials dd") == ["Full turn", "0°", "Full turn"]
+  expect reader.texts(".outcome p") == [
+    "The crank is free. Turn it until you're sure.",
+    "The flywheel always leaves a change point the same way, so switch it off and try each way on.",
+  ]
+
+  reader.tab.click(reader.find("[role=switch]"))
+  wait(3s)
+  reader.click("Go on right-hand")
+  reader.tab.click(reader.find("[role=switch]"))
+  reader.click("Run")
+  wait(6s)
+  expect reader.texts(".dials dd") == ["Full turn", "Full turn", "Full turn"]
+
+  reader.click("Show the answer")
+  reader.click("Next linkage")
+  reader.commit("Rocks", "Rocks", "Rocks")
+  expect reader.texts(".outcome p") == ["The crank is free. Turn it until you're sure."]
+}
