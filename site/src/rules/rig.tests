@@ -57,6 +57,28 @@ test "with a flywheel, the motor shows which links spin" (lengths: Lengths) {
   }
 }
 
+test "in a borderline case, it shows them once the other way on has been taken too" (
+  sizes: (Coarse, Coarse, Coarse, Coarse),
+) {
+  lengths = coarse_lengths(sizes)
+  if lengths.slack() <= 0 or lengths.extremes() != lengths.middles() { return }
+  var rig = Rig(Mechanism(lengths, 65.0))
+  expect rig.run_for(16, true)
+
+  // The first stop may be one with no other way on.
+  for _ in 0..2 {
+    expect not rig.run_for(16, false)
+    if rig.mechanism.can_rebound() { break }
+    rig.push_through()
+  }
+
+  rig.rebound()
+  expect rig.run_for(16, true)
+  for link in moving_links {
+    expect rig.swings.has_spun(link) == (motion.fate(lengths, link) == :spins)
+  }
+}
+
 test "the swings keep up where the tip all but hits the output's pivot" {
   expect_motor_shows_fates(Lengths(199, 200, 200, 200))
   expect_motor_shows_fates(Lengths(200, 199, 200, 200))
