@@ -90,7 +90,7 @@ pub view Guess() {
         }
         <div class="outcome" aria-live="polite">
           if not @is_guessing { <Marks game={@game}/> }
-          if @game.phase == :cranking { <p>"The crank is free. Turn it until you're sure."</p> }
+          if @game.phase == :cranking { <Advice lengths={@linkage.lengths}/> }
           if @game.phase == :marked { <Verdict lengths={@linkage.lengths}/> }
         </div>
         <button
@@ -124,6 +124,15 @@ view Picker(link: Link, chosen: Fate?, on.pick: Fate) {
       </button>
     }
   </div>
+}
+
+view Advice(lengths: Lengths) {
+  <p>"The crank is free. Turn it until you're sure."</p>
+  if lengths.slack() > 0 and motion.classify(lengths).is_borderline {
+    <p>
+      "The flywheel always leaves a change point the same way, so switch it off and try each way on."
+    </p>
+  }
 }
 
 view Marks(game: Quiz) {
