@@ -1,4 +1,4 @@
-import test_tabs
+import test_tabs { wait }
 import ../reader { Reader, is_at, open_chapter }
 
 with test_tabs
@@ -75,4 +75,18 @@ test "a switch is announced even if an example with no loop comes in between" {
   reader.click("A short input")
   expect reader.texts(".assembly p > *")
     == ["In its right-hand assembly", "Switch 2: a new example was set up"]
+}
+
+fn Reader.expect_twin_in_view(self) {
+  elbow = @points(".twin.link-output")[1]
+  expect 0.0 < elbow.x < camera.width and 0.0 < elbow.y < camera.height
+}
+
+test "a folded rhombus keeps its open twin in view" {
+  reader = open_chapter("assemblies")
+  reader.set_all(Lengths(120, 120, 120, 120))
+  reader.click("Pin the elbow on the other side")
+  reader.turn("clockwise", 4)
+  wait(2s)
+  reader.expect_twin_in_view()
 }
