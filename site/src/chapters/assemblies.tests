@@ -90,3 +90,26 @@ test "a folded rhombus keeps its open twin in view" {
   wait(2s)
   reader.expect_twin_in_view()
 }
+
+test "the twin stays in view all the way round, whichever stops the linkage has" {
+  set_time_limit(2m)
+  lengths = each(
+    Lengths(120, 35, 100, 65),
+    Lengths(110, 85, 70, 30),
+    Lengths(60, 130, 60, 130),
+    Lengths(160, 120, 120, 160),
+    Lengths(120, 120, 160, 160),
+  )
+  reader = open_chapter("assemblies")
+  reader.tab.set_frame_rate(20)
+  reader.click("Dead points")
+  reader.tab.click(reader.find("[role=switch]"))
+  reader.set_all(lengths)
+  if each(false, true) { reader.click("Pin the elbow on the other side") }
+  reader.click("Run")
+  wait(1s)
+  for _ in 0..12 {
+    reader.expect_twin_in_view()
+    wait(400ms)
+  }
+}
