@@ -8,7 +8,6 @@ import ../figure/stage { Stage }
 import ../figure/state { bench }
 import ../rules/lengths { Lengths }
 import ../rules/pose { Pose }
-import ../rules/vector { Vector }
 import ./chapter { Section }
 
 const choices: List<Example> = [
@@ -19,9 +18,7 @@ const choices: List<Example> = [
 
 pub view Assemblies() {
   live linkage = bench("assemblies", choices[0].mechanism())
-
-  // One assembly's elbow goes where the other's does, but mirrored in the ground line.
-  live mirrored = @linkage.circuit_poses.map(pose => Vector(pose.elbow.x, -pose.elbow.y))
+  live twin_elbows = @linkage.circuit.twin().poses().map(pose => pose.elbow)
 
   <Section chapter={:assemblies}>
     <div class="prose">
@@ -38,7 +35,7 @@ pub view Assemblies() {
     </div>
     <div class="figure">
       <div>
-        <Stage bench={@linkage} also_in_view={@mirrored}>
+        <Stage bench={@linkage} also_in_view={@twin_elbows}>
           view behind(pose, view_from) {
             <Construction
               pose={pose}

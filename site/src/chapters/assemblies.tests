@@ -1,5 +1,6 @@
 import test_tabs { wait }
 import ../reader { Reader, is_at, open_chapter }
+import ../rules/vector { Vector }
 
 with test_tabs
 

@@ -16,7 +16,7 @@ pub helper bench(name: Literal, start: Mechanism, starts_with_flywheel: Bool = f
   pub live pose = @mechanism.pose()
   pub live is_running = @running_bench == name and @mechanism.can_move()
 
-  live circuit = Circuit(@mechanism)
+  pub live circuit = Circuit(@mechanism)
   pub live circuit_poses = @circuit.poses()
 
   pub fn resize(lengths: Lengths) { @rig.resize(lengths) }

@@ -29,6 +29,9 @@ pub fn Circuit.new(mechanism: Mechanism) -> Circuit {
   Circuit { lengths, half: first.half, assembly: first.assembly }
 }
 
+// Where the other assembly goes, as this one goes round.
+pub fn Circuit.twin(self) -> Circuit { Circuit { ..self, assembly: @assembly.other() } }
+
 // The poses in order, ending where they began. There are none if the loop doesn't close.
 pub fn Circuit.poses(self) -> List<Pose> {
   Circuit { lengths, half, assembly } = self
