@@ -114,3 +114,21 @@ test "the twin stays in view all the way round, whichever stops the linkage has"
     wait(400ms)
   }
 }
+
+// These are the longest notices, of a switch and of a jump.
+fn Reader.raise_notices(self) {
+  @set(:ground, 10)
+  @set_all(Lengths(100, 80, 110, 90))
+  for _ in 0..2 { @click("Pin the elbow on the other side") }
+  expect @count(".switched") == 1 and @count(".jumped") == 1
+}
+
+test "on a phone, a link's label doesn't hide the notice of a switch" {
+  reader = open_chapter("assemblies")
+  reader.tab.resize(360, 740)
+  reader.tab.set_frame_rate(20)
+  reader.raise_notices()
+  wait(1s)
+  notice = reader.tab.bounding_box(reader.find(".switched"))
+  expect notice.y + notice.height <= reader.tab.bounding_box(reader.find(".tag.link-coupler")).y
+}
