@@ -132,3 +132,21 @@ test "on a phone, a link's label doesn't hide the notice of a switch" {
   notice = reader.tab.bounding_box(reader.find(".switched"))
   expect notice.y + notice.height <= reader.tab.bounding_box(reader.find(".tag.link-coupler")).y
 }
+
+test "at any width, the notices are clear of the picture and don't move it" {
+  set_time_limit(2m)
+  reader = open_chapter("assemblies")
+  reader.raise_notices()
+  plain = Reader { ..reader, scope: "#chapter-bars" }
+  for width in [320, 360, 600, 700, 870, 1000, 1280] {
+    reader.tab.resize(width, 740)
+    notice = reader.tab.bounding_box(reader.find(".jumped"))
+    expect notice.y + notice.height <= reader.tab.bounding_box(reader.find(".stage")).y
+    expect reader.stage_depth().is_near(plain.stage_depth(), 0.1)
+  }
+}
+
+// How far the picture is below the top of its figure.
+fn Reader.stage_depth(self) -> F64 {
+  @tab.bounding_box(@find(".stage")).y - @tab.bounding_box(@find(".figure")).y
+}
