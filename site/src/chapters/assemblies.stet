@@ -66,9 +66,9 @@ pub view Assemblies() {
       </p>
       <p>
         "A real machine lets its momentum decide. The ones on this page stop and ask you, unless "
-        "the motor is running with its flywheel on. Either way, the corner of the picture "
+        "the motor is running with its flywheel on. Either way, a note under the picture "
         "announces every switch. Stretching a link never makes one, but it can throw a pin a long "
-        "way, as when the input's tip passes the output's pivot. The corner announces that too."
+        "way, as when the input's tip passes the output's pivot. That's announced there too."
       </p>
     </div>
   </Section>

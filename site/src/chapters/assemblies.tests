@@ -123,30 +123,31 @@ fn Reader.raise_notices(self) {
   expect @count(".switched") == 1 and @count(".jumped") == 1
 }
 
+fn Reader.is_below(self, lower: Str, upper: Str) -> Bool {
+  box = @tab.bounding_box(@find(upper))
+  @tab.bounding_box(@find(lower)).y >= box.y + box.height
+}
+
 test "on a phone, a link's label doesn't hide the notice of a switch" {
   reader = open_chapter("assemblies")
   reader.tab.resize(360, 740)
-  reader.tab.set_frame_rate(20)
   reader.raise_notices()
-  wait(1s)
-  notice = reader.tab.bounding_box(reader.find(".switched"))
-  expect notice.y + notice.height <= reader.tab.bounding_box(reader.find(".tag.link-coupler")).y
+  expect reader.is_below(".switched", ".tag.link-coupler")
 }
 
-test "at any width, the notices are clear of the picture and don't move it" {
+test "at any width, the notices are clear of the picture and don't move the controls" {
   set_time_limit(2m)
   reader = open_chapter("assemblies")
   reader.raise_notices()
   plain = Reader { ..reader, scope: "#chapter-bars" }
   for width in [320, 360, 600, 700, 870, 1000, 1280] {
     reader.tab.resize(width, 740)
-    notice = reader.tab.bounding_box(reader.find(".jumped"))
-    expect notice.y + notice.height <= reader.tab.bounding_box(reader.find(".stage")).y
-    expect reader.stage_depth().is_near(plain.stage_depth(), 0.1)
+    expect reader.is_below(".switched", ".stage") and reader.is_below(".jumped", ".stage")
+    expect reader.controls_depth().is_near(plain.controls_depth(), 0.1)
   }
 }
 
-// How far the picture is below the top of its figure.
-fn Reader.stage_depth(self) -> F64 {
-  @tab.bounding_box(@find(".stage")).y - @tab.bounding_box(@find(".figure")).y
+// How far the controls are below the top of their figure.
+fn Reader.controls_depth(self) -> F64 {
+  @tab.bounding_box(@find(".controls")).y - @tab.bounding_box(@find(".figure")).y
 }

@@ -10,17 +10,23 @@ table explain(cause: SwitchCause) -> Str {
 
 pub view AssemblyBadge(mechanism: Mechanism) {
   <div class="assembly" role="status">
-    // A new key restarts the flash.
-    <p key={mechanism.switch_count} class.switched={mechanism.last_switch is not none}>
-      <b>"In its {mechanism.assembly.title} assembly"</b>
-      if mechanism.last_switch is some(cause) {
-        <span>"Switch {mechanism.switch_count}: {explain(cause)}"</span>
-      }
-    </p>
-    if mechanism.last_jump is some(jump) {
-      <p key={mechanism.jump_count} class="jumped">
-        "Jump {mechanism.jump_count}: a stretch threw the {jump.pin.name} {jump.millimeters} mm"
-      </p>
-    }
+    <div>
+      if mechanism.pose() is not none { <Notices mechanism={mechanism}/> }
+    </div>
   </div>
+}
+
+view Notices(mechanism: Mechanism) {
+  // A new key restarts the flash.
+  <p key={mechanism.switch_count} class.switched={mechanism.last_switch is not none}>
+    <b>"In its {mechanism.assembly.title} assembly"</b>
+    if mechanism.last_switch is some(cause) {
+      <span>"Switch {mechanism.switch_count}: {explain(cause)}"</span>
+    }
+  </p>
+  if mechanism.last_jump is some(jump) {
+    <p key={mechanism.jump_count} class="jumped">
+      "Jump {mechanism.jump_count}: a stretch threw the {jump.pin.name} {jump.millimeters} mm"
+    </p>
+  }
 }

@@ -106,7 +106,6 @@ pub view Stage(
           <Ink bench={bench} pen={fitted} pose={pose} view_from={@view_from}/>
         }
       </svg>
-      if not is_bare { <AssemblyBadge mechanism={bench.mechanism}/> }
       for link in Link.all {
         if not @has_tags { continue }
         <handles.LengthTag
@@ -131,6 +130,7 @@ pub view Stage(
       <NoLoop lengths={bench.lengths}/>
     }
   </div>
+  if not is_bare { <AssemblyBadge mechanism={bench.mechanism}/> }
 }
 
 fn pins(pose: Pose) -> List<Vector> { [Vector {}, pose.output_pivot(), pose.tip, pose.elbow] }
