@@ -151,6 +151,9 @@ pub fn Mechanism.turn(edit self, direction: Direction, degrees: F64) {
     identical(self, old self)
   }
 
+  // The part of a turn that a stop holds back isn't saved up, for a later stretch to let loose.
+  claim if @can_move() { @wanted_angle == @opening() }
+
   // No turn, however small or large, slips past a stop.
   claim if old @limit_ahead(direction).stop is not none { @half == old @half }
   claim if old @is_blocked(direction) { @is_blocked(direction) }
@@ -162,10 +165,14 @@ pub fn Mechanism.turn(edit self, direction: Direction, degrees: F64) {
   if arrival.has_crossed { @half = @half.other() }
 }
 
-// The input hasn't moved. On the ground line, it may have come to count as being on the other side.
+// The input hasn't moved, and no jump has been forgotten. On the ground line, the input may have
+// come to count as being on the other side.
 pub spec fn Mechanism.has_stayed(self, before: Mechanism) -> Bool {
   is_on_ground_line = @opening() == 0.0 or @opening() == 180.0
-  @opening() == before.opening() and (@half == before.half or is_on_ground_line)
+  @opening() == before.opening()
+    and (@half == before.half or is_on_ground_line)
+    and (@wanted_angle == before.wanted_angle or @wanted_angle == @opening())
+    and @last_jump == before.last_jump
 }
 
 // The input is as near its old angle as it can be, and a jump is recorded just when there's one.
@@ -239,6 +246,9 @@ pub fn Mechanism.push_through(edit self) {
   claim @switch_count == old @switch_count + (if old @blockage() is none { 0 } else { 1 })
   claim @has_stayed(old self)
     and (@half != old @half) == (old @blockage() is some((:change_point, _)))
+  claim if old @blockage() is some((stop, _)) {
+    @last_switch == if stop == :dead_point { SwitchCause.dead_point } else { :change_point }
+  }
 
   (stop, _) = @blockage() else return
   @wanted_angle = @opening()

@@ -134,6 +134,7 @@ pub fn Rig.push_through(edit self) {
   claim @mechanism.lengths == old @mechanism.lengths
   claim is_accounted_for(old @mechanism, @mechanism)
   claim (@mechanism.assembly == old @mechanism.assembly) == (old @mechanism.blockage() is none)
+  claim @mechanism.last_jump == old @mechanism.last_jump
 
   @mechanism.push_through()
   @leave_stop()
@@ -142,6 +143,7 @@ pub fn Rig.push_through(edit self) {
 pub fn Rig.rebound(edit self) {
   claim @mechanism.lengths == old @mechanism.lengths
   claim @mechanism.assembly == old @mechanism.assembly
+  claim @mechanism.last_jump == old @mechanism.last_jump
 
   if not @mechanism.can_rebound() { return }
   @mechanism.rebound()
@@ -174,6 +176,7 @@ pub fn Rig.run(edit self, seconds: F64, has_flywheel: Bool) -> Bool {
   claim @mechanism.lengths == old @mechanism.lengths
   claim is_accounted_for(old @mechanism, @mechanism)
   claim (@mechanism.assembly != old @mechanism.assembly) == coasts
+  claim @mechanism.last_jump == old @mechanism.last_jump
 
   // However it came to be against a stop, only a flywheel takes it on without asking.
   claim if not has_flywheel and old @mechanism.is_blocked(old @direction) {
