@@ -118,6 +118,15 @@ fn change(from: Lengths, to: Lengths, link: Link) -> Int { to.get(link) - from.g
 
 // The one of those designs that takes the fewest millimeters of change to reach.
 pub fn nearest_design(job: Job, lengths: Lengths) -> Lengths {
+  claim is_accepted(job, result) and result.ground == job.start.ground
+
+  // The designs are constants, so the prover can judge each one.
+  prove every each_job: Job {
+    every design in designs[Int(each_job)] {
+      is_accepted(each_job, design) and design.ground == each_job.start.ground
+    }
+  }
+
   designs[Int(job)].min_by(design => moving_links.sum(link => change(lengths, design, link).abs()))
     else panic("every job has a design")
 }
