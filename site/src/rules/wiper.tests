@@ -1,4 +1,3 @@
-import ./circuit { Circuit }
 import ./mechanism { Mechanism }
 import ./swings { Swings }
 import ./vector { Vector }
@@ -8,12 +7,26 @@ test "each job starts unsolved, and has several designs" {
   expect designs.all(found => found.size > 20)
 }
 
+// Looking every quarter of a degree misses the ends of the swing by well under a hundredth.
+fn seen_sweep(lengths: Lengths) -> F64 {
+  poses = List.filled_by(
+    1440,
+    step => Mechanism(lengths, F64(step) / 4.0).pose() else panic("the loop closes"),
+  )
+  Swings.over(poses).degrees(:output)
+}
+
 test "the sweep is what the output is seen to swing through" (lengths: Lengths) {
   // Making the input the shortest link gives far more crank-rockers to try.
   crank = lengths.changed(lengths.ranked()[0], lengths.input).changed(:input, lengths.shortest())
   performance = measure(crank) else return
-  seen = Swings.over(Circuit(Mechanism(crank, 90.0)).poses()).degrees(:output)
-  expect performance.sweep.is_near(seen, 0.06)
+  expect performance.sweep.is_near(seen_sweep(crank), 0.06)
+}
+
+// By the law of cosines, this sweep is 129.851 degrees.
+test "so is a sweep that only just rounds up" {
+  lengths = Lengths(26, 22, 27, 26)
+  expect measure(lengths)?.sweep == 129.9 and seen_sweep(lengths).is_near(129.9, 0.06)
 }
 
 test "a change point is refused, though its input spins" {
