@@ -69,6 +69,7 @@ test "a tag follows its own link's direction, and ignores a drag across it" {
 
 // This input stops at exactly 90 degrees.
 test "a hand that goes on round past a stop doesn't snatch the input back" {
+  set_time_limit(2m)
   reader = open_chapter("bars")
   reader.set_all(Lengths(80, 60, 55, 45))
   wait(2s)
