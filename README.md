@@ -16,6 +16,18 @@ reload starts the puzzles again.
 It's written in Stet, has no server, and needs Node 22.15 or later to build. Stet's pages are
 experimental, and this one has been tried only in Chromium.
 
+## Questions for the owner
+
+- **Should a reader's work be saved?** A reload loses the score, the map's discoveries and the three
+  wiper designs. The spec doesn't ask for saving, and a shared classroom machine may be better off
+  without it. The alternative is to keep them in the browser, with a button to start again.
+- **Should a stretch be allowed to throw a pin?** It's allowed, and announced above a threshold that
+  isn't from the spec. Under it, 1 mm of stretch can still move the elbow about 50 mm on the longest
+  output. Nothing is announced when a loop comes apart and closes with its elbow somewhere else.
+- **Should a folded kite have its second way on?** With its tip on the output's pivot, a real one can
+  also swing its coupler and output round together while the input stands still. The page drives
+  only the input, so it offers just one way through that change point.
+
 ## The rules that it keeps
 
 The proofs are about the code in site/src/rules, and about calls that return. That the page draws and
@@ -29,33 +41,36 @@ at a stop changes a length.
 
 **The input goes where it's turned, and never skips a stop.** It's proved that its angle changes by
 the amount of a turn, to a billionth of a degree, or else that it comes to rest against the first stop
-on the way. A key, a hand and a frame of the motor each make one such turn, and the motor never slows
-to a halt short of a stop. It's also proved that an input that can move has a dead point just when it
-rocks, and a change point just when the linkage is borderline. The stops' angles are tested, for every
-stop that there can be. It's only tested that the tip is drawn at the input's angle, that no pin jumps
-as it turns, which way a hand leads it, and how far it moves on after a choice at a stop.
+on the way. A key, a frame of the motor and a hand that hasn't slipped past a stop each make one such
+turn, and the motor never slows to a halt short of a stop. It's also proved that an input that can
+move has a dead point just when it rocks, and a change point just when the linkage is borderline. The
+stops' angles are tested, for every stop that there can be. It's only tested that the tip is drawn at
+the input's angle, that no pin jumps as it turns, that it never outruns a hand or goes against it, and
+how far it moves on after a choice at a stop.
 
 **The mechanism never flips silently.** It stops at each dead point and change point and asks, unless
-its motor is running with the flywheel on. The picture's corner names the assembly, and announces each
-switch. It's proved that the elbow is on its assembly's side of the diagonal, or on that line to
+its motor is running with the flywheel on. A strip under the picture names the assembly, and announces
+each switch. It's proved that the elbow is on its assembly's side of the diagonal, or on that line to
 within rounding. It's also proved that turning, stretching and a motor with no flywheel never change
 the assembly, that pushing through and a flywheel change it only at a stop, and that they, repinning
-the elbow and setting up an example each record the switch that they make. The announcing itself is
-only tested.
+the elbow and setting up an example each record the switch that they make. Nor does an example with no
+drawing make one, or a running motor with no flywheel leave a stop that's in its way. The announcing
+itself is only tested.
 
 **Nor does a stretch throw a pin silently.** It's proved that a stretch leaves the input at the angle
 that it was last turned to, or as near as the stops allow. Even so it can throw a pin, as when the tip
 passes the output's pivot and the elbow swings right round, still in the same assembly. So every
-stretch is measured, and the corner announces a *jump* if either of these happens:
+stretch is measured, and the strip announces a *jump* if either of these happens:
 
 - A pin moves more than twice the total change in the lengths, plus a quarter of its arm. The tip's
   arm is the input, and the elbow's is the output.
 - The elbow ends further from its old place than the other assembly's would have, by more than a
   quarter of the output.
 
-It's proved that a jump is recorded just then, and that turning doesn't clear it. The measuring of
-distances, and the pin and the figure that the notice gives, are only tested. Nothing is measured when
-the loop comes apart or closes again, since there's only one drawing, or when an example is set up.
+It's proved that a jump is recorded just then, and that no turn or switch clears it, short of setting
+up an example. The measuring of distances, and the pin and the figure that the notice gives, are only
+tested. Nothing is measured when the loop comes apart or closes again, since there's only one drawing,
+or when an example is set up.
 
 **The type of motion is exact, and borderline cases are named.** It's decided in whole numbers. It's
 proved that a link is said to spin just when the other two can bridge every gap that it opens, and to
@@ -76,10 +91,13 @@ lengths is checked after each event in the tests, and isn't proved.
 **A wiper is accepted just when it meets the brief.** It's proved that it's accepted just when it's a
 crank-rocker, its sweep is within 1.05° of the job's, and its elbow is 40° or more from in line
 with the input at 0° and at 180°, all give or take a millionth of a degree. Its input then spins and
-its output rocks. It's also proved that each job has an accepted design, and starts without one. Those
-claims share the law of cosines with the code, so a test also judges every design that the sliders
-allow against a plain version of the brief. That the elbow is at its worst in those two positions, and
-that the sweep is what the output swings through, are only tested.
+its output rocks. It's also proved that each job starts without an accepted design, and that "Show me
+a design" picks one. Those claims share the law of cosines with the code, so a test also judges every
+design that the sliders allow against a plain version of the brief. That the elbow is at its worst in
+those two positions, and that the sweep is what the output swings through, are only tested.
+
+**The angle at the elbow agrees with its badge.** It's proved that the figure is within a tenth of a
+degree of the angle that's worked out, and is from 40.0° to 140.0° just when it's called good.
 
 The pen's curves, the dials, the transmission angle and its shading, the shapes on the map, and where
 the wiper's hints lead are only tested. So is the essay's limit of 100° on a wiper's sweep, for every
@@ -88,10 +106,13 @@ nor tested.
 
 ## Choices that the brief left open
 
-- A link *spins* if it can get all the way round by some route, even one through a dead point. A
-  linkage *jams* when its longest link equals the other three. That one closes, so it's drawn, flat.
+- A link *spins* if it can get all the way round by some route, even one through a dead point, or one
+  that a flywheel wouldn't take from a change point. A linkage *jams* when its longest link equals the
+  other three. That one closes, so it's drawn, flat.
 - The assemblies are called right-hand and left-hand, by the turn at the elbow. The usual "open" and
   "crossed" don't stay true all the way round.
+- A hand that goes on past a stop leaves the input there, until it comes back over it. With no
+  flywheel, Run backs away from a stop.
 - A stretch that throws a pin is allowed, and announced. Holding the elbow still would mean changing
   the assembly, and then undoing a stretch might not restore the position. The latest jump stays on
   show until an example is set up.
