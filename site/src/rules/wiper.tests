@@ -23,7 +23,7 @@ test "the sweep is what the output is seen to swing through" (lengths: Lengths) 
   expect performance.sweep.is_near(seen_sweep(crank), 0.06)
 }
 
-// By the law of cosines, this sweep is 129.851 degrees.
+// By the law of cosines, this sweep is 129.8501 degrees.
 test "so is a sweep that only just rounds up" {
   lengths = Lengths(26, 22, 27, 26)
   expect measure(lengths)?.sweep == 129.9 and seen_sweep(lengths).is_near(129.9, 0.06)
