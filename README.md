@@ -5,8 +5,7 @@ from stretching and cranking a linkage, through guessing its motion, drawing wit
 coupler and finding where force passes poorly, to a map of motion types and a wiper to tune.
 
 Drag the orange ring to crank a linkage, or press Run. Drag a slider or a link's label to stretch it,
-from 10 to 200 mm. The ring, the sliders and the map also take the arrow keys. Nothing is saved, so a
-reload starts the puzzles again.
+from 10 to 200 mm. The ring, the sliders and the map also take the arrow keys.
 
     stet run --watch    # serves it at http://127.0.0.1:8080
     stet test           # some of the tests need Chromium
@@ -18,12 +17,6 @@ experimental, and this one has been tried only in Chromium.
 
 ## Questions for the owner
 
-- **Should a reader's work be saved?** A reload loses the score, the map's discoveries and the three
-  wiper designs. The spec doesn't ask for saving, and a shared classroom machine may be better off
-  without it. The alternative is to keep them in the browser, with a button to start again.
-- **Should a stretch be allowed to throw a pin?** It's allowed, and announced above a threshold that
-  isn't from the spec. Under it, 1 mm of stretch can still move the elbow about 50 mm on the longest
-  output. Nothing is announced when a loop comes apart and closes with its elbow somewhere else.
 - **Should a folded kite have its second way on?** With its tip on the output's pivot, a real one can
   also swing its coupler and output round together while the input stands still. The page drives
   only the input, so it offers just one way through that change point.
@@ -106,6 +99,8 @@ nor tested.
 
 ## Choices that the brief left open
 
+- Nothing is saved, and a reload starts again. That includes the score, the map's discoveries and the
+  wiper designs.
 - A link *spins* if it can get all the way round by some route, even one through a dead point, or one
   that a flywheel wouldn't take from a change point. A linkage *jams* when its longest link equals the
   other three. That one closes, so it's drawn, flat.
@@ -113,9 +108,10 @@ nor tested.
   "crossed" don't stay true all the way round.
 - A hand that goes on past a stop leaves the input there, until it comes back over it. With no
   flywheel, Run backs away from a stop.
-- A stretch that throws a pin is allowed, and announced. Holding the elbow still would mean changing
-  the assembly, and then undoing a stretch might not restore the position. The latest jump stays on
-  show until an example is set up.
+- A stretch may throw a pin, and is announced past the threshold above. Under it, 1 mm of stretch can
+  still move the elbow about 50 mm. Holding the elbow still would mean changing the assembly, and then
+  undoing a stretch might not restore the position. The latest jump stays on show until an example is
+  set up. A loop that comes apart and closes again needs no notice of a jump.
 - Force passes poorly where the transmission angle is under 40° or over 140°.
 - A wiper has to be a crank-rocker, so a change point is refused. Its sweep is judged at the tenth of
   a degree that's shown.
