@@ -1,10 +1,11 @@
-import test_tabs
+import test_tabs { BoundingBox, css, open_blank_tab }
 import ../reader { Reader, open_chapter }
 import ../rules/lengths { Lengths }
 
 with test_tabs
 
 fn Reader.press_plus(self, label: Str) { @tab.click(@labeled("{label}: more")) }
+fn Reader.press_minus(self, label: Str) { @tab.click(@labeled("{label}: less")) }
 
 test "in a wide window, a plus button stretches its link by a millimeter and does nothing else" {
   reader = open_chapter("bars")
@@ -24,5 +25,70 @@ test "on a tablet, a plus button crosses a border of the map a millimeter at a t
   ] {
     for _ in 0..presses { reader.press_plus("Input length") }
     expect reader.texts(".length")[1] == length and reader.text(".verdict h3") == name
+  }
+}
+
+// This allows for the browser's rounding.
+fn is_within(inner: BoundingBox, outer: BoundingBox) -> Bool {
+  inner.x > outer.x - 0.1
+    and inner.y > outer.y - 0.1
+    and inner.x + inner.width < outer.x + outer.width + 0.1
+    and inner.y + inner.height < outer.y + outer.height + 0.1
+}
+
+// Each chapter has four sliders, but the wiper has three, and the pen adds two.
+const slider_count = 29
+
+// A window's width, and the least that a slider may measure in chapters 1 to 5, in 6 and in 7. The
+// odd widths are on each side of a change in the layout.
+const least_tracks = [
+  (320, 134, 134, 134), (353, 167, 167, 167), (354, 110, 110, 110), (390, 146, 146, 146),
+  (768, 502, 502, 502), (864, 592, 592, 592), (865, 159, 83, 156), (894, 159, 91, 167),
+  (895, 159, 91, 110), (1024, 159, 127, 159), (1280, 159, 155, 197), (1920, 159, 155, 197),
+]
+
+test "at any width, every slider has both its buttons, and room for all its parts" {
+  set_time_limit(2m)
+  tab = open_blank_tab()
+  tab.set_reduced_motion(true)
+  if each(false, true) { tab.add_touch_screen() }
+  tab.visit("/")
+  for (width, early, mapping, tuning) in least_tracks {
+    tab.resize(width, 800)
+    buttons = tab.bounding_boxes(css(".slider button"))
+    expect buttons.size == 2 * slider_count
+    expect buttons.all(button => button.width >= 24.0 and button.height >= 24.0)
+
+    for i, track in tab.bounding_boxes(css(".slider input")) {
+      expect track.width >= F64(if i < 22 { early } else if i < 26 { mapping } else { tuning })
+    }
+
+    panels = tab.bounding_boxes(css(".panel"))
+    parts = tab.bounding_boxes(css(".slider > *"))
+    for i, part in parts {
+      expect panels.any(panel => is_within(part, panel))
+      expect not parts[..i].any(other => other.overlaps(part))
+    }
+
+    expect not tab.overflows_horizontally(css("html, .figure, .panel, .slider, .slider > *"))
+  }
+}
+
+test "the buttons alone reach every amount, one at a time, and each is disabled at its end" {
+  set_time_limit(2m)
+  (label, row, unit, least, most) = each(
+    ("Coupler length", ".slider.link-coupler", " mm", 10, 200),
+    ("Pen along", ".link-pen .slider:first-of-type", "%", -100, 200),
+    ("Pen across", ".link-pen .slider:last-of-type", "%", -120, 120),
+  )
+  reader = open_chapter("curves")
+  reader.tab.resize(320, 740)
+  reader.tab.type(reader.labeled(label), "{least + 1}")
+  reader.press_minus(label)
+  for amount in least..=most {
+    if amount > least { reader.press_plus(label) }
+    expect reader.text("{row} .length") == "{amount}{unit}"
+    expect reader.tab.is_disabled(reader.labeled("{label}: less")) == (amount == least)
+    expect reader.tab.is_disabled(reader.labeled("{label}: more")) == (amount == most)
   }
 }
