@@ -5,7 +5,8 @@ from stretching and cranking a linkage, through guessing its motion, drawing wit
 coupler and finding where force passes poorly, to a map of motion types and a wiper to tune.
 
 Drag the orange ring to crank a linkage, or press Run. Drag a slider or a link's label to stretch it,
-from 10 to 200 mm. The ring, the sliders and the map also take the arrow keys.
+from 10 to 200 mm, or press the slider's minus and plus buttons for 1 mm at a time. The ring, the
+sliders and the map also take the arrow keys.
 
     stet run --watch    # serves it at http://127.0.0.1:8080
     stet test           # some of the tests need Chromium
@@ -91,6 +92,10 @@ those two positions, and that the sweep is what the output swings through, are o
 
 **The angle at the elbow agrees with its badge.** It's proved that the figure is within a tenth of a
 degree of the angle that's worked out, and is from 40.0° to 140.0° just when it's called good.
+
+**Any length can be set with a finger or a mouse alone.** In a window of 320 pixels or more, every
+slider shows both its buttons, at least 24 pixels each way, and a press changes its amount by 1. This
+is only tested, at twelve widths.
 
 The pen's curves, the dials, the transmission angle and its shading, the shapes on the map, and where
 the wiper's hints lead are only tested. So is the essay's limit of 100° on a wiper's sweep, for every

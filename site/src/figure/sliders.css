@@ -1,4 +1,11 @@
-.slider { display: flex; align-items: center; font-size: 0.9rem; container-type: inline-size }
+.slider {
+  display: flex;
+  flex-wrap: wrap;
+  align-items: center;
+  font-size: 0.9rem;
+  container-type: inline-size;
+}
+
 span:first-child { flex: 0 0 4.1rem; color: var(--link); font-weight: 600 }
 
 .length {
@@ -8,19 +15,15 @@ span:first-child { flex: 0 0 4.1rem; color: var(--link); font-weight: 600 }
   white-space: nowrap;
 }
 
-/* A finger can't place a slider to the millimeter, so it gets buttons wherever they fit. */
+/* Neither a finger nor a mouse can place a slider to the millimeter, so each one has buttons. */
 button {
-  display: none;
   flex: none;
   width: 1.8rem;
   min-width: 0;
   height: 1.9rem;
   min-height: 0;
   padding: 0;
-}
-
-@container (min-width: 18.5rem) {
-  button { display: inline-flex }
+  touch-action: manipulation;
 }
 
 /* Each slider looks like its link, and its thumb is the pin at the end. */
@@ -59,4 +62,10 @@ input::-moz-range-thumb {
   border-radius: 50%;
   background: var(--sheet);
   box-shadow: none;
+}
+
+/* Where one line would squeeze the slider, its name and its amount go on a line above it. */
+@container (width < 18.5rem) {
+  span:first-child, .length { order: -1; flex-basis: 50%; margin-top: 0.2rem; line-height: 1.1 }
+  input { flex-basis: 50% }
 }
