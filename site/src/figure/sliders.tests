@@ -92,3 +92,18 @@ test "the buttons alone reach every amount, one at a time, and each is disabled 
     expect reader.tab.is_disabled(reader.labeled("{label}: more")) == (amount == most)
   }
 }
+
+// At 70 mm the linkage gains a change point, and with it the flywheel's switch.
+test "on a small phone, two presses in one place stretch a link by two millimeters" {
+  reader = open_chapter("bars")
+  reader.tab.resize(320, 740)
+  reader.set(:input, 69)
+  reader.tab.hover(reader.find(".stage"))
+  reader.tab.hover(reader.labeled("Input length: more"))
+  for _ in 0..2 {
+    reader.tab.pointer_down()
+    reader.tab.pointer_up()
+  }
+
+  expect reader.texts(".length") == ["100 mm", "71 mm", "110 mm", "80 mm"]
+}
