@@ -1,4 +1,4 @@
-import test_tabs { BoundingBox, css, open_blank_tab }
+import test_tabs { BoundingBox, BrowserTab, css, open_blank_tab }
 import ../reader { Reader, open_chapter }
 import ../rules/lengths { Lengths }
 
@@ -28,6 +28,15 @@ test "on a tablet, a plus button crosses a border of the map a millimeter at a t
   }
 }
 
+// Resizing is much quicker while the opening linkage isn't running.
+fn open_still_page(has_touch_screen: Bool) -> BrowserTab {
+  tab = open_blank_tab()
+  tab.set_reduced_motion(true)
+  if has_touch_screen { tab.add_touch_screen() }
+  tab.visit("/")
+  tab
+}
+
 // This allows for the browser's rounding.
 fn is_within(inner: BoundingBox, outer: BoundingBox) -> Bool {
   inner.x > outer.x - 0.1
@@ -49,10 +58,7 @@ const least_tracks = [
 
 test "at any width, every slider has both its buttons, and room for all its parts" {
   set_time_limit(2m)
-  tab = open_blank_tab()
-  tab.set_reduced_motion(true)
-  if each(false, true) { tab.add_touch_screen() }
-  tab.visit("/")
+  tab = open_still_page(has_touch_screen: each(false, true))
   for (width, early, mapping, tuning) in least_tracks {
     tab.resize(width, 800)
     buttons = tab.bounding_boxes(css(".slider button"))
@@ -106,4 +112,33 @@ test "on a small phone, two presses in one place stretch a link by two millimete
   }
 
   expect reader.texts(".length") == ["100 mm", "71 mm", "110 mm", "80 mm"]
+}
+
+// With the input at 0 degrees, these bring up each thing that the controls can say.
+const situations = [
+  ("", Lengths(100, 40, 110, 80)),
+  ("Dead point.", Lengths(100, 90, 40, 80)),
+  ("Change point.", Lengths(100, 50, 100, 50)),
+  ("Change point.", Lengths(50, 50, 100, 100)),
+  ("Jammed.", Lengths(150, 40, 60, 50)),
+  ("", Lengths(200, 40, 60, 50)),
+]
+
+test "at any width, no stretch moves the sliders up or down" {
+  set_time_limit(2m)
+  tab = open_still_page(has_touch_screen: each(false, true))
+  reader = Reader { tab, scope: each("#chapter-bars", "#chapter-mapping") }
+  reader.set_all(Lengths(100, 50, 100, 50))
+  reader.turn("clockwise", 5)
+  var depths = Map<Int, F64>()
+  for (heading, lengths) in situations {
+    reader.set_all(lengths)
+    expect reader.text(".situation b") == heading
+    for width in [320, 360, 390, 481, 768, 865, 1024, 1057, 1280] {
+      tab.resize(width, 800)
+      boxes = tab.bounding_boxes(reader.find(":is(.stage, .slider)"))
+      depth = boxes[1].y - boxes[0].y
+      expect depth.is_near(depths.get_or_insert(width, depth), 0.1)
+    }
+  }
 }
