@@ -94,8 +94,9 @@ those two positions, and that the sweep is what the output swings through, are o
 degree of the angle that's worked out, and is from 40.0° to 140.0° just when it's called good.
 
 **Any length can be set with a finger or a mouse alone.** In a window of 320 pixels or more, every
-slider shows both its buttons, at least 24 pixels each way, and a press changes its amount by 1. This
-is only tested, at twelve widths.
+slider shows both its buttons, at least 24 pixels each way, and a press changes its amount by 1. The
+controls keep room for their longest message, so a stretch doesn't move the sliders up or down. This is
+only tested, at a selection of widths.
 
 The pen's curves, the dials, the transmission angle and its shading, the shapes on the map, and where
 the wiper's hints lead are only tested. So is the essay's limit of 100° on a wiper's sweep, for every

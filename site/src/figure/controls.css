@@ -4,12 +4,12 @@
 .angle, label, .situation { font-size: 0.9rem }
 .angle { margin-left: 0.3rem; color: var(--faint); font-variant-numeric: tabular-nums }
 
-/* This keeps its height, so that the page doesn't jump when the input meets a stop. */
+/* This keeps room for its longest message, so that a stop moves no slider from under a finger. */
 .situation {
   display: flex;
   align-items: center;
   gap: 0.4rem 1rem;
-  min-height: 2.9rem;
+  min-height: 4.9rem;
   margin-top: 0.5rem;
   outline: none;
 }
@@ -20,11 +20,24 @@ b { color: var(--poor) }
 .choices { display: flex; flex-wrap: wrap; gap: 0.4rem }
 
 @media (max-width: 66rem) {
-  .situation { flex-direction: column; align-items: start; min-height: 4.2rem }
+  .situation { flex-direction: column; align-items: start; min-height: 5.1rem }
   p { flex: none }
 }
 
 @media (max-width: 30rem) {
   .situation { min-height: 5.3rem; font-size: 0.85rem }
   .angle { display: none }
+}
+
+/* The flywheel's switch has its name below it here, so that it doesn't start a new line. */
+@media (max-width: 24rem) {
+  label {
+    grid-template-columns: auto;
+    justify-items: center;
+    gap: 0;
+    font-size: 0.72rem;
+    line-height: 1;
+  }
+
+  .situation { min-height: 8.8rem }
 }

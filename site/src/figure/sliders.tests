@@ -136,7 +136,7 @@ test "at any width, no stretch moves the sliders up or down" {
     expect reader.text(".situation b") == heading
     for width in [320, 360, 390, 481, 768, 865, 1024, 1057, 1280] {
       tab.resize(width, 800)
-      boxes = tab.bounding_boxes(reader.find(":is(.stage, .slider)"))
+      boxes = tab.bounding_boxes(reader.find(":is(.figure, .slider)"))
       depth = boxes[1].y - boxes[0].y
       expect depth.is_near(depths.get_or_insert(width, depth), 0.1)
     }
