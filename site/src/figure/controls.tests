@@ -97,3 +97,32 @@ test "the motor stalls at a stop that a stretch brings up against it, and can th
   wait(1s)
   expect reader.text(".angle") != "Input at 110°" and reader.text(".run") == "Pause"
 }
+
+test "an arrow key turns the input by a degree, and by ten with Shift" {
+  reader = open_chapter("bars")
+  for _ in 0..2 { reader.tab.press_in(reader.labeled("Input angle"), "right") }
+  expect reader.text(".angle") == "Input at 72°"
+  reader.tab.press("shift+left")
+  expect reader.text(".angle") == "Input at 62°"
+}
+
+test "a dead point holds the arrow keys, and lets them back" {
+  reader = open_chapter("bars")
+  reader.click("A long input")
+  for _ in 0..4 {
+    reader.tab.press_in(reader.labeled("Input angle"), "shift+right")
+  }
+
+  expect reader.text(".angle") == "Input at 100°" and reader.count(".choices") == 0
+  reader.tab.press("shift+right")
+  expect reader.text(".angle") == "Input at 108°" and reader.text(".situation b") == "Dead point."
+  expect reader.texts(".choices button") == ["Push through to left-hand"]
+
+  (words, coupler) = (reader.text(".figure"), reader.bar(:coupler, 100))
+  reader.tab.press("shift+right")
+  expect reader.text(".figure") == words
+    and is_at(reader.bar(:coupler, 100)[1] - coupler[1], 0.0, 0.0)
+  reader.tab.press("left")
+  expect reader.text(".angle") == "Input at 107°" and reader.count(".choices") == 0
+  expect reader.texts(".assembly p") == ["In its right-hand assembly"]
+}
