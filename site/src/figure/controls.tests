@@ -1,6 +1,7 @@
 import test_tabs { wait }
-import ../reader { is_at, open_chapter }
+import ../reader { Reader, is_at, open_chapter }
 import ../rules/lengths { Lengths }
+import ../rules/vector { heading }
 
 with test_tabs
 
@@ -125,4 +126,55 @@ test "a dead point holds the arrow keys, and lets them back" {
   reader.tab.press("left")
   expect reader.text(".angle") == "Input at 107°" and reader.count(".choices") == 0
   expect reader.texts(".assembly p") == ["In its right-hand assembly"]
+}
+
+// The page names this angle, and draws the input at it.
+fn Reader.expect_input_at(self, degrees: F64, lengths: Lengths) {
+  expect @text(".angle") == "Input at {degrees.round().to_int_clamped().floor_mod(360)}°"
+  tip = heading(degrees) * F64(lengths.input)
+  expect is_at(@bar(:input, lengths.ground)[1], tip.x, tip.y)
+}
+
+test "the keyboard reaches every whole degree" {
+  set_time_limit(2m)
+  reader = open_chapter("bars")
+  reader.tab.focus(reader.labeled("Input angle"))
+  for degrees in 71..=430 {
+    reader.tab.press("right")
+    expect reader.text(".angle") == "Input at {degrees % 360}°"
+  }
+}
+
+// Each of these linkages starts at 70 degrees, between the two stops that are given. They're dead
+// points on each side of the ground line, dead points on one side, and change points.
+test "each key and button turns the input by its own step, never past a stop or into a switch" {
+  set_time_limit(2m)
+  (lengths, least, most) = each(
+    (Lengths(100, 85, 70, 80), -108.077, 108.077),
+    (Lengths(100, 100, 100, 20), 47.156, 73.740),
+    (Lengths(100, 40, 100, 40), 0.0, 180.0),
+  )
+  reader = open_chapter("bars")
+  reader.set_all(lengths)
+  var degrees = 70.0
+  for (direction, sign, first, second) in [
+    ("counterclockwise", 1.0, "up", "right"), ("clockwise", -1.0, "down", "left"),
+  ] {
+    // Seven rounds are enough to reach the stop, and then to try each step against it.
+    for _ in 0..7 {
+      for (key, step) in [(first, 1), (second, 1), (first, 10), (second, 10), ("", 15)] {
+        match step {
+          1 => reader.tab.press_in(reader.labeled("Input angle"), key)
+          10 => reader.tab.press_in(reader.labeled("Input angle"), "shift+{key}")
+          else => reader.turn(direction, 1)
+        }
+
+        degrees = (degrees + sign * F64(step)).clamp(least, most)
+        reader.expect_input_at(degrees, lengths)
+        expect reader.text(".assembly b") == "In its right-hand assembly"
+      }
+    }
+
+    expect reader.count(".choices") == 1
+  }
 }
