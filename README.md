@@ -6,7 +6,8 @@ coupler and finding where force passes poorly, to a map of motion types and a wi
 
 Drag the orange ring to crank a linkage, or press Run. Drag a slider or a link's label to stretch it,
 from 10 to 200 mm, or press the slider's minus and plus buttons for 1 mm at a time. The ring, the
-sliders and the map also take the arrow keys.
+sliders and the map also take the arrow keys. On the ring a key turns the input by 1°, or by 10° with
+Shift, and on the map it moves the marker by 1 mm, or by 10.
 
     stet run --watch    # serves it at http://127.0.0.1:8080
     stet test           # some of the tests need Chromium
@@ -40,7 +41,7 @@ turn, and the motor never slows to a halt short of a stop. It's also proved that
 move has a dead point just when it rocks, and a change point just when the linkage is borderline. The
 stops' angles are tested, for every stop that there can be. It's only tested that the tip is drawn at
 the input's angle, that no pin jumps as it turns, that it never outruns a hand or goes against it, and
-how far it moves on after a choice at a stop.
+how far it moves for each key and button, and after a choice at a stop.
 
 **The mechanism never flips silently.** It stops at each dead point and change point and asks, unless
 its motor is running with the flywheel on. A strip under the picture names the assembly, and announces

@@ -8,7 +8,10 @@ with test_tabs
 fn open_rectangle() -> Reader {
   reader = open_chapter("assemblies")
   reader.set_all(Lengths(80, 60, 80, 60))
-  for _ in 0..4 { reader.tab.press_in(reader.labeled("Input angle"), "up") }
+  for _ in 0..2 {
+    reader.tab.press_in(reader.labeled("Input angle"), "shift+up")
+  }
+
   reader
 }
 

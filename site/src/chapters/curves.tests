@@ -7,7 +7,7 @@ with test_tabs
 test "Chebyshev's pen inks a line as straight and as long as the essay says" {
   reader = open_chapter("curves")
   reader.click("Straight")
-  for _ in 0..2 { reader.tab.press_in(reader.labeled("Input angle"), "down") }
+  reader.tab.press_in(reader.labeled("Input angle"), "shift+down")
   reader.turn("counterclockwise", 12)
   ink = reader.measure(".ink", 80)
   expect ink.all(point => (point.y - 160.0).abs() < 0.5)
@@ -67,6 +67,9 @@ test "the pen is where its sliders say, on a coupler that's level" {
   reader = open_chapter("curves")
   reader.set_all(Lengths(80, 60, 80, 60))
   reader.tab.type(reader.labeled("Pen across"), "25")
-  for _ in 0..4 { reader.tab.press_in(reader.labeled("Input angle"), "down") }
+  for _ in 0..2 {
+    reader.tab.press_in(reader.labeled("Input angle"), "shift+down")
+  }
+
   expect is_at(reader.measure(".plate", 80)[1], 40.0, 80.0)
 }

@@ -23,7 +23,7 @@ test "the shading covers the angles of the input at which the elbow is outside 4
 test "the reading, the arrow and the chart agree on the angle at the elbow" {
   reader = open_chapter("pushing")
   reader.set_all(Lengths(80, 60, 80, 60))
-  for _ in 0..2 { reader.tab.press_in(reader.labeled("Input angle"), "up") }
+  reader.tab.press_in(reader.labeled("Input angle"), "shift+up")
   expect reader.texts(".reading header > *") == ["90.0° at the elbow", "Good"]
   expect reader.text(".reading p") == "The turning force is 100% of the push."
 

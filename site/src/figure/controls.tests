@@ -11,7 +11,7 @@ const rocker = Lengths(80, 60, 55, 45)
 test "the buttons and the arrow keys turn the input, and the links keep their lengths" {
   reader = open_chapter("bars")
   reader.turn("counterclockwise", 1)
-  reader.tab.press_in(reader.labeled("Input angle"), "up")
+  for _ in 0..5 { reader.tab.press_in(reader.labeled("Input angle"), "up") }
   expect reader.text(".angle") == "Input at 90°" and is_at(reader.bar(:input, 100)[1], 0.0, 40.0)
   for _ in 0..12 {
     reader.turn("clockwise", 1)

@@ -7,8 +7,6 @@ import ./camera { Camera }
 import ./controls { whole_degrees }
 import ./state { bench }
 
-const key_degrees = 5.0
-
 // Puts its element at a point of the picture.
 view Handle(at: Vector, children: view(), ...div) {
   <div
@@ -35,9 +33,10 @@ pub view Crank(bench: bench, at: Vector, on.grab) {
     aria-valuenow={degrees}
     on.pointerdown={if event.button == 0 { on.grab() }}
     on.keydown={
+      step = if event.shift { 10.0 } else { 1.0 }
       match event.key {
-        "ArrowUp" | "ArrowRight" => bench.turn(:counterclockwise, key_degrees)
-        "ArrowDown" | "ArrowLeft" => bench.turn(:clockwise, key_degrees)
+        "ArrowUp" | "ArrowRight" => bench.turn(:counterclockwise, step)
+        "ArrowDown" | "ArrowLeft" => bench.turn(:clockwise, step)
         else => return
       }
       event.prevent_default()

@@ -59,7 +59,10 @@ test "a second finger doesn't take the input from the first, and a canceled touc
 
 test "a tag follows its own link's direction, and ignores a drag across it" {
   reader = open_chapter("bars")
-  for _ in 0..4 { reader.tab.press_in(reader.labeled("Input angle"), "up") }
+  for _ in 0..2 {
+    reader.tab.press_in(reader.labeled("Input angle"), "shift+up")
+  }
+
   step = reader.pixels(Vector(5.0, 0.0), 100).x - reader.pixels(Vector {}, 100).x
   reader.grab(".tag.link-input")
   tag = reader.middle_of(".tag.link-input")
