@@ -17,12 +17,6 @@ Shift, and on the map it moves the marker by 1 mm, or by 10.
 It's written in Stet, has no server, and needs Node 22.15 or later to build. Stet's pages are
 experimental, and this one has been tried only in Chromium.
 
-## Questions for the owner
-
-- **Should a folded kite have its second way on?** With its tip on the output's pivot, a real one can
-  also swing its coupler and output round together while the input stands still. The page drives
-  only the input, so it offers just one way through that change point.
-
 ## The rules that it keeps
 
 The proofs are about the code in site/src/rules, and about calls that return. That the page draws and
@@ -119,6 +113,10 @@ nor tested.
   still move the elbow about 50 mm. Holding the elbow still would mean changing the assembly, and then
   undoing a stretch might not restore the position. The latest jump stays on show until an example is
   set up. A loop that comes apart and closes again needs no notice of a jump.
+- A kite or rhombus with its tip on the output's pivot has one way on. A real one could also swing its
+  coupler and output round together while the input stands still, but the page drives only the input,
+  and says so at that stop. It's proved that this is the only change point with one way on, and the
+  sentence is only tested.
 - Force passes poorly where the transmission angle is under 40° or over 140°.
 - A wiper has to be a crank-rocker, so a change point is refused. Its sweep is judged at the tenth of
   a degree that's shown.

@@ -7,9 +7,10 @@
 /* This keeps room for its longest message, so that a stop moves no slider from under a finger. */
 .situation {
   display: flex;
+  flex-wrap: wrap;
   align-items: center;
   gap: 0.4rem 1rem;
-  min-height: 4.9rem;
+  min-height: 5.1rem;
   margin-top: 0.5rem;
   outline: none;
 }
@@ -17,15 +18,16 @@
 p { flex: 1; margin: 0; line-height: 1.35 }
 b { color: var(--poor) }
 .hint { color: var(--faint) }
+.aside { flex: none; width: 100%; font-size: 0.9em }
 .choices { display: flex; flex-wrap: wrap; gap: 0.4rem }
 
 @media (max-width: 66rem) {
-  .situation { flex-direction: column; align-items: start; min-height: 5.1rem }
+  .situation { flex-direction: column; align-items: start; min-height: 7.8rem }
   p { flex: none }
 }
 
 @media (max-width: 30rem) {
-  .situation { min-height: 5.3rem; font-size: 0.85rem }
+  .situation { min-height: 8.5rem; font-size: 0.85rem }
   .angle { display: none }
 }
 
@@ -39,5 +41,5 @@ b { color: var(--poor) }
     line-height: 1;
   }
 
-  .situation { min-height: 8.8rem }
+  .situation { min-height: 9.6rem }
 }

@@ -100,4 +100,10 @@ view Choice(bench: bench, stop: Stop) {
       </button>
     }
   </div>
+  if stop == :change_point and not bench.mechanism.can_rebound() {
+    <p class="hint aside">
+      "A real one could also swing its coupler and output round together while the input stands "
+      "still, but this page drives only the input."
+    </p>
+  }
 }

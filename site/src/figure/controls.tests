@@ -178,3 +178,33 @@ test "each key and button turns the input by its own step, never past a stop or 
     expect reader.count(".choices") == 1
   }
 }
+
+const swing_remark = "A real one could also swing its coupler and output round together while the "
+  + "input stands still, but this page drives only the input."
+
+test "a kite or rhombus with its tip on the output's pivot says why it has one way on" {
+  reader = open_chapter("bars")
+  reader.set_all(each(Lengths(50, 50, 100, 100), Lengths(100, 100, 100, 100)))
+  reader.turn("clockwise", 4)
+  expect reader.count(".aside") == 0
+  reader.turn("clockwise", 1)
+  expect reader.text(".angle") == "Input at 0°" and reader.text(".situation b") == "Change point."
+  expect reader.texts(".choices button") == ["Push through to left-hand"]
+  expect reader.texts(".aside") == [swing_remark]
+  reader.click("Push through to left-hand")
+  expect reader.count(".aside") == 0
+}
+
+test "no other stop says so" {
+  (lengths, direction, angle, choices) = each(
+    (Lengths(100, 100, 100, 100), "counterclockwise", 180, 2),
+    (Lengths(100, 50, 50, 100), "clockwise", 0, 2),
+    (Lengths(100, 100, 100, 20), "clockwise", 47, 1),
+  )
+  reader = open_chapter("bars")
+  reader.set_all(lengths)
+  reader.turn(direction, 8)
+  expect reader.text(".angle") == "Input at {angle}°"
+  expect reader.count(".choices button") == choices
+  expect not reader.text(".situation").contains(swing_remark)
+}
