@@ -264,11 +264,12 @@ pub fn Mechanism.push_through(edit self) {
 // At a change point, the elbow can also rebound while the input carries on. But where a kite's tip
 // passes over the output's pivot, the diagonal turns round, and so the elbow would have to jump.
 pub fn Mechanism.can_rebound(self) -> Bool {
-  spec is_change_point = @blockage() is some((:change_point, _))
   spec is_kite = motion.classify(@lengths) is :kite | :rhombus
-  claim if result { is_change_point }
-  claim (is_change_point and not result)
-    == (is_kite and @lengths.ground == @lengths.input and @opening() == 0.0)
+  claim if @blockage() is some((:change_point, _)) {
+    result == not (is_kite and @lengths.ground == @lengths.input and @opening() == 0.0)
+  } else {
+    not result
+  }
 
   is_tip_on_pivot = @lengths.ground == @lengths.input and @opening() == 0.0
   @blockage() is some((:change_point, _)) and not is_tip_on_pivot
