@@ -1,8 +1,9 @@
 # Four Bars, Many Motions
 
-An interactive essay on the four-bar linkage, for students of machine design. Its seven chapters go
+An interactive essay on the four-bar linkage, for students of machine design. Its eight chapters go
 from stretching and cranking a linkage, through guessing its motion, drawing with a pen on its
-coupler and finding where force passes poorly, to a map of motion types and a wiper to tune.
+coupler and finding where force passes poorly, to a map of motion types, a chart of a linkage's timing
+and a wiper to tune.
 
 Drag the orange ring to crank a linkage, or press Run. Drag a slider or a link's label to stretch it,
 from 10 to 200 mm, or press the slider's minus and plus buttons for 1 mm at a time. The ring, the
@@ -77,6 +78,18 @@ three guesses match the motion of the lengths that were locked in. The game give
 that, and the next round keeps the marks and the score. That the linkage on show still has those
 lengths is checked after each event in the tests, and isn't proved.
 
+**The chart, the readings and the limit positions describe the linkage as it's drawn,** in its present
+assembly.
+
+**No number is shown where there isn't one.** A jammed linkage has no chart or ratios, lengths with no
+loop have no angles either, and the ratios are undecided at a change point. Only a crank-rocker has
+strokes.
+
+**"Even" is exact.** It's decided in whole numbers, by ground² + input² = coupler² + output².
+
+**Following the wiper's hints always leads to a design that meets all four lines of the brief.** The
+fourth is the time ratio, which is 1.13 to 1.17 for the tractor, and 1.02 or less for the van and car.
+
 **A wiper is accepted just when it meets the brief.** It's proved that it's accepted just when it's a
 crank-rocker, its sweep is within 1.05° of the job's, and its elbow is 40° or more from in line
 with the input at 0° and at 180°, all give or take a millionth of a degree. Its input then spins and
@@ -119,7 +132,12 @@ nor tested.
   sentence is only tested.
 - Force passes poorly where the transmission angle is under 40° or over 140°.
 - A wiper has to be a crank-rocker, so a change point is refused. Its sweep is judged at the tenth of
-  a degree that's shown.
+  a degree that's shown, and its time ratio at the two decimals.
+- After a choice at a stop, the input moves on by up to 12° to show what was chosen. But at a change
+  point in chapter 7 it waits to be turned, so the ratios stay undecided.
+- An input that rocks between two dead points on one side of the ground line can't reach the mirror
+  image of that range, even by repinning the elbow. So chapter 7's chart has no line there, though
+  chapter 5 charts and shades both ranges.
 - One motor runs at a time. The opening one starts by itself, unless the device asks for less motion.
 
 ## The code
