@@ -1,4 +1,5 @@
 import ./mechanism { Mechanism }
+import ./strokes { with_shortest_input }
 import ./swings { Swings }
 import ./vector { Vector }
 
@@ -17,8 +18,7 @@ fn seen_sweep(lengths: Lengths) -> F64 {
 }
 
 test "the sweep is what the output is seen to swing through" (lengths: Lengths) {
-  // Making the input the shortest link gives far more crank-rockers to try.
-  crank = lengths.changed(lengths.ranked()[0], lengths.input).changed(:input, lengths.shortest())
+  crank = with_shortest_input(lengths)
   performance = measure(crank) else return
   expect performance.sweep.is_near(seen_sweep(crank), 0.06)
 }
