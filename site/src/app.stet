@@ -6,6 +6,7 @@ import ./chapters/guess { Guess }
 import ./chapters/mapping { Mapping }
 import ./chapters/opening { Opening }
 import ./chapters/pushing { Pushing }
+import ./chapters/timing { Timing }
 import ./chapters/tuning { Tuning }
 
 view Page() {
@@ -17,6 +18,7 @@ view Page() {
     <Curves/>
     <Pushing/>
     <Mapping/>
+    <Timing/>
     <Tuning/>
   </main>
 }

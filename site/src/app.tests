@@ -24,7 +24,7 @@ test "nothing moves by itself for someone who has asked for less motion" {
 test "the contents list every chapter, and lead to it" {
   tab = open_tab("/")
   titles = tab.texts(css("nav a"))
-  expect titles.size == 7
+  expect titles.size == 8 and titles[6..] == ["Slow out, quick back", "Tune a wiper"]
   for i, title in titles {
     target = tab.attribute(css("nav a", text: title), "href") else ""
     expect tab.texts(css("{target} h2")) == ["{i + 1} {title}"]
@@ -35,7 +35,7 @@ test "the essay fits a phone" {
   tab = open_tab("/")
   tab.resize(360, 740)
   expect not tab.overflows_horizontally(css("html"))
-  for i in 2..=8 {
+  for i in 2..=9 {
     expect not tab.overflows_horizontally(css("main > :nth-child({i}) .figure"))
   }
 }

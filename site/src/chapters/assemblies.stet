@@ -1,7 +1,6 @@
 // The chapter on the two assemblies, and the dead points and change points where they meet.
-import icons { Icon }
 import ../figure/camera { Camera }
-import ../figure/controls { Controls }
+import ../figure/controls { Controls, RepinButton }
 import ../figure/examples { Example, Examples }
 import ../figure/sliders { Sliders }
 import ../figure/stage { Stage }
@@ -49,9 +48,7 @@ pub view Assemblies() {
       <div class="panel">
         <Sliders bench={@linkage}/>
         <p>"The pale links are the other assembly. It's a mirror image, in the dotted diagonal."</p>
-        <button disabled={not @linkage.mechanism.can_move()} on.click={@linkage.reassemble()}>
-          <Icon name={icons.wrench}/> "Pin the elbow on the other side"
-        </button>
+        <RepinButton bench={@linkage}/>
         <Examples bench={@linkage} examples={choices}/>
       </div>
     </div>

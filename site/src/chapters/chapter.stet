@@ -6,6 +6,7 @@ pub table Chapter | title: Str {
   curves          | "A pen on the coupler"
   pushing         | "Where the push is wasted"
   mapping         | "A map of motions"
+  timing          | "Slow out, quick back"
   tuning          | "Tune a wiper"
 }
 

@@ -66,6 +66,12 @@ pub view RunButton(bench: bench, ...button) {
   </button>
 }
 
+pub view RepinButton(bench: bench) {
+  <button disabled={not bench.mechanism.can_move()} on.click={bench.reassemble()}>
+    <Icon name={icons.wrench}/> "Pin the elbow on the other side"
+  </button>
+}
+
 pub fn whole_degrees(degrees: F64) -> Int { degrees.round().to_int_clamped(0, 360) % 360 }
 
 view Situation(bench: bench) {

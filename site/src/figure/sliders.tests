@@ -46,10 +46,10 @@ fn is_within(inner: BoundingBox, outer: BoundingBox) -> Bool {
 }
 
 // Each chapter has four sliders, but the wiper has three, and the pen adds two.
-const slider_count = 29
+const slider_count = 33
 
-// A window's width, and the least that a slider may measure in chapters 1 to 5, in 6 and in 7. The
-// odd widths are on each side of a change in the layout.
+// A window's width, and the least that a slider may measure in chapters 1 to 5, in 6 and 7, and in
+// 8. The odd widths are on each side of a change in the layout.
 const least_tracks = [
   (320, 134, 134, 134), (353, 167, 167, 167), (354, 110, 110, 110), (390, 146, 146, 146),
   (768, 502, 502, 502), (864, 592, 592, 592), (865, 159, 83, 156), (894, 159, 91, 167),
@@ -66,7 +66,7 @@ test "at any width, every slider has both its buttons, and room for all its part
     expect buttons.all(button => button.width >= 24.0 and button.height >= 24.0)
 
     for i, track in tab.bounding_boxes(css(".slider input")) {
-      expect track.width >= F64(if i < 22 { early } else if i < 26 { mapping } else { tuning })
+      expect track.width >= F64(if i < 22 { early } else if i < 30 { mapping } else { tuning })
     }
 
     panels = tab.bounding_boxes(css(".panel"))
@@ -127,7 +127,7 @@ const situations = [
 test "at any width, no stretch moves the sliders up or down" {
   set_time_limit(2m)
   tab = open_still_page(has_touch_screen: each(false, true))
-  reader = Reader { tab, scope: each("#chapter-bars", "#chapter-mapping") }
+  reader = Reader { tab, scope: each("#chapter-bars", "#chapter-mapping", "#chapter-timing") }
   reader.set_all(Lengths(100, 50, 100, 50))
   reader.turn("clockwise", 5)
   var depths = Map<Int, F64>()

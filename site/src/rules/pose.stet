@@ -102,6 +102,9 @@ pub fn Pose.direction(self, link: Link) -> Vector {
   (end - start) / F64(@lengths.get(link))
 }
 
+// The output's angle counterclockwise from pointing right, from 0 up to 360.
+pub fn Pose.output_degrees(self) -> F64 { @direction(:output).degrees().floor_mod(360.0) }
+
 // How far the pin that moves most has to go.
 pub fn Pose.distance_to(self, other: Pose) -> F64 {
   max((@tip - other.tip).length(), (@elbow - other.elbow).length())
