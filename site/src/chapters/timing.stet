@@ -16,7 +16,7 @@ const choices: List<Example> = [
 ]
 
 pub view Timing() {
-  live linkage = bench("timing", choices[0].mechanism())
+  live linkage = bench("timing", choices[0].mechanism(), waits_at_change_points: true)
 
   <Section chapter={:timing}>
     <div class="prose">

@@ -1,4 +1,4 @@
-import test_tabs
+import test_tabs { wait }
 import ../reader { Reader, open_chapter }
 
 with test_tabs
@@ -45,4 +45,52 @@ test "a jammed linkage has no ratios, and one with no loop has no angles either"
   expect reader.tab.is_disabled(reader.button("Pin the elbow on the other side"))
   reader.set(:ground, 151)
   expect reader.readings().is_empty() and reader.count(".no-loop") == 1
+}
+
+fn open_at_change_point() -> Reader {
+  reader = open_chapter("timing")
+  reader.set_all(Lengths(100, 40, 100, 40))
+  expect reader.readings() == ["70.0°", "70.0°", "1.00", "1.00"]
+  reader.turn("counterclockwise", 8)
+  reader
+}
+
+test "at a change point the ratios are undecided, until the input moves off it" {
+  (choice, after) = each(
+    ("Push through to left-hand", "195.0° 195.0° 1.00 1.00"),
+    ("Go on right-hand", "195.0° 173.5° −0.43 2.30"),
+  )
+  reader = open_at_change_point()
+  expect reader.readings() == ["180.0°", "180.0°", "undecided", "undecided"]
+  reader.click(choice)
+  expect reader.readings() == ["180.0°", "180.0°", "undecided", "undecided"]
+  reader.turn("counterclockwise", 1)
+  expect reader.readings().join(" ") == after and reader.count(".situation b") == 0
+}
+
+test "a choice at a change point says how to go on, and turning back or repinning asks again" {
+  reader = open_at_change_point()
+  reader.click("Go on right-hand")
+  expect reader.text(".situation")
+    == "Change point. You've chosen the right-hand way on. Turn the input counterclockwise to take it."
+  if each(true, false) { reader.turn("clockwise", 1) } else { reader.repin() }
+  expect reader.readings()[0] == "180.0°" and reader.count(".choices button") == 2
+}
+
+test "the motor takes the way that was chosen, with or without its flywheel" {
+  reader = open_at_change_point()
+  if each(true, false) { reader.tab.click(reader.find("[role=switch]")) }
+  reader.click("Push through to left-hand")
+  reader.click("Run")
+  wait(1s)
+  expect reader.readings()[2] == "1.00" and reader.bar(:input, 100)[1].y < -30.0
+  expect reader.text(".switched span") == "Switch 1: went through a change point"
+}
+
+test "a choice at a dead point moves the input off it, as in the other chapters" {
+  reader = open_chapter("timing")
+  reader.click("An input that rocks")
+  reader.turn("counterclockwise", 3)
+  reader.click("Push through to left-hand")
+  expect reader.readings()[0] == "96.1°"
 }

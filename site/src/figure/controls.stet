@@ -78,6 +78,12 @@ view Situation(bench: bench) {
   if bench.pose is none { return }
   if not bench.mechanism.can_move() {
     <p><b>"Jammed. "</b> "One link is as long as the other three together, so nothing can move."</p>
+  } else if bench.rig.way_on is some(direction) {
+    <p>
+      <b>"Change point. "</b>
+      "You've chosen the {bench.mechanism.assembly.title} way on. "
+      "Turn the input {direction.name} to take it."
+    </p>
   } else if not bench.is_running and bench.mechanism.blockage() is some((stop, _)) {
     <Choice bench={bench} stop={stop}/>
   } else {

@@ -23,7 +23,11 @@ pub type Rig {
   pub readonly swings: Swings = Swings(),
   // The latest poses, oldest first.
   pub readonly trail: List<Pose> = [],
+  // The way that has been chosen at a change point, while the input waits to be turned.
+  pub readonly way_on: Direction? = none,
   direction: Direction = :counterclockwise,
+  // If this is set, a choice at a change point has no follow-through.
+  waits_at_change_points: Bool,
 }
 
 // If the assembly has changed, so has the count that the page announces.
@@ -45,10 +49,10 @@ spec fn pushed(before: Mechanism) -> Mechanism {
   after
 }
 
-pub fn Rig.new(mechanism: Mechanism) -> Rig {
+pub fn Rig.new(mechanism: Mechanism, waits_at_change_points: Bool = false) -> Rig {
   claim identical(result.mechanism, mechanism)
 
-  var rig = Rig { mechanism }
+  var rig = Rig { mechanism, waits_at_change_points }
   rig.record(mechanism)
   rig
 }
@@ -90,6 +94,7 @@ pub fn Rig.turn(edit self, direction: Direction, degrees: F64) {
   claim @mechanism.assembly == old @mechanism.assembly
 
   @direction = direction
+  @way_on = none
 
   // A copy takes the small steps, so that their rounding doesn't add up in the input's angle.
   var passing = copy @mechanism, left = degrees
@@ -213,12 +218,19 @@ fn to_dead_point(limit: Limit, opening: Opening) -> F64 {
 }
 
 fn Rig.leave_stop(edit self) {
-  (_, blocked) = @mechanism.blockage() else return
+  (stop, blocked) = @mechanism.blockage() else return
+  if stop == :change_point and @waits_at_change_points {
+    @direction = blocked.reversed()
+    @way_on = @direction
+    return
+  }
+
   span = outer_limit(@mechanism.lengths).degrees - inner_limit(@mechanism.lengths).degrees
   @turn(blocked.reversed(), min(follow_through, span / 2.0))
 }
 
 fn Rig.forget(edit self) {
+  @way_on = none
   @swings = Swings()
   @trail.clear()
   @record(copy @mechanism)
