@@ -1,11 +1,15 @@
 // The chapter on where the output is, how fast it turns, and how much quicker it returns.
+import ../figure/camera { Camera }
 import ../figure/controls { Controls, RepinButton }
 import ../figure/examples { Example, Examples }
-import ../figure/readings { Readings }
+import ../figure/readings { Readings, angle_text }
 import ../figure/sliders { Sliders }
 import ../figure/stage { Stage }
 import ../figure/state { bench }
-import ../rules/lengths { Lengths }
+import ../rules/lengths { Lengths, moving_links }
+import ../rules/mechanism { Mechanism }
+import ../rules/motion
+import ../rules/strokes { LimitPosition, Strokes }
 import ./chapter { Section }
 
 const choices: List<Example> = [
@@ -17,6 +21,7 @@ const choices: List<Example> = [
 
 pub view Timing() {
   live linkage = bench("timing", choices[0].mechanism(), waits_at_change_points: true)
+  live found = strokes.find(@linkage.lengths, @linkage.mechanism.assembly)
 
   <Section chapter={:timing}>
     <div class="prose">
@@ -42,16 +47,74 @@ pub view Timing() {
         <Readings mechanism={@linkage.mechanism}/>
       </div>
       <div class="machine">
-        <Stage bench={@linkage}/>
+        <Stage bench={@linkage}>
+          view behind(_, view_from) {
+            if @found is some(found) {
+              <LimitPoses mechanism={@linkage.mechanism} found={found} view_from={view_from}/>
+            }
+          }
+        </Stage>
         <Controls bench={@linkage}/>
       </div>
       <div class="panel">
         <Sliders bench={@linkage}/>
+        <div class="strokes">
+          if @found is some(found) {
+            <StrokeFigures found={found}/>
+          } else if @linkage.pose is not none {
+            <p>
+              "This linkage's type is " <b>{motion.classify(@linkage.lengths).title}</b>
+              ". Strokes and limit positions are shown only for a crank-rocker."
+            </p>
+          }
+        </div>
         <div class="stack">
           <Examples bench={@linkage} examples={choices}/>
           <RepinButton bench={@linkage}/>
         </div>
       </div>
     </div>
+    <div class="prose">
+      <p>
+        "A crank-rocker's output turns back at two " <em>"limit positions"</em>
+        ", which are drawn palely. In one the input and the " <b class="link-coupler">"coupler"</b>
+        " are " <em>"stretched"</em> " in line, and in the other they're " <em>"folded"</em>
+        ". Turning counterclockwise, call the stroke from stretched to folded " <em>"out"</em>
+        ", and the rest of the turn " <em>"back"</em>
+        ". The output swings just as far each way, so with a steady motor, the stroke that takes "
+        "less of the turn is the quicker. The larger share over the smaller is the "
+        <em>"time ratio"</em>
+        ". A machine that cuts or pushes only one way does its work slowly, and then hurries back."
+      </p>
+      <p>
+        "The strokes are even just when ground² + input² = coupler² + output². A near miss may "
+        "still round to 1.00. Pin the elbow on the other side, and the time ratio stays the same, "
+        "but the slow stroke becomes the quick one."
+      </p>
+    </div>
   </Section>
+}
+
+view LimitPoses(mechanism: Mechanism, found: Strokes, view_from: Camera) {
+  for position in LimitPosition.all {
+    pose = mechanism.pose_at(found.input_at(position)) else continue
+    <g class="limit {position.name}">
+      for link in moving_links {
+        (start, end) = pose.ends(link)
+        <path class="link-{link.name}" d={view_from.path([start, end])}/>
+      }
+    </g>
+  }
+}
+
+view StrokeFigures(found: Strokes) {
+  <h3>{found.pace.title}</h3>
+  <dl>
+    for position in LimitPosition.all {
+      <div><dt>"{position.title} at"</dt> <dd>{angle_text(found.input_at(position))}</dd></div>
+    }
+    <div><dt>"Out takes"</dt> <dd>"{found.out.to_fixed(1)}°"</dd></div>
+    <div><dt>"Back takes"</dt> <dd>"{found.back().to_fixed(1)}°"</dd></div>
+    <div><dt>"Time ratio"</dt> <dd>{found.time_ratio().to_fixed(2)}</dd></div>
+  </dl>
 }

@@ -1,5 +1,5 @@
 import test_tabs { wait }
-import ../reader { Reader, open_chapter }
+import ../reader { Reader, is_at, open_chapter }
 
 with test_tabs
 
@@ -93,4 +93,67 @@ test "a choice at a dead point moves the input off it, as in the other chapters"
   reader.turn("counterclockwise", 3)
   reader.click("Push through to left-hand")
   expect reader.readings()[0] == "96.1°"
+}
+
+// The pace, the input's angle at stretched and at folded, out, back, and the time ratio.
+fn Reader.strokes(self) -> List<Text> { @texts(".strokes h3") + @texts(".strokes dd") }
+
+test "the strokes are those of the present assembly" {
+  reader = open_chapter("timing")
+  expect reader.texts(".strokes dt")
+    == ["Stretched at", "Folded at", "Out takes", "Back takes", "Time ratio"]
+  expect reader.strokes() == ["Quicker back", "29.5°", "232.6°", "203.1°", "156.9°", "1.29"]
+  reader.repin()
+  expect reader.strokes() == ["Quicker out", "330.5°", "127.4°", "156.9°", "203.1°", "1.29"]
+}
+
+// The elbow is 80 mm from the output's pivot, and 150 or 70 mm from the input's.
+test "both limit positions are drawn, in the present assembly" {
+  reader = open_chapter("timing")
+  for side in [1.0, -1.0] {
+    stretched = reader.measure(".limit.stretched .link-coupler", 100)
+    folded = reader.measure(".limit.folded .link-coupler", 100)
+    expect is_at(stretched[0], 34.8, side * 19.72) and is_at(stretched[1], 130.5, side * 73.96)
+    expect is_at(folded[0], -24.29, side * -31.78) and is_at(folded[1], 42.5, side * 55.62)
+    reader.repin()
+  }
+}
+
+test "strokes are called even only when they're exactly equal" {
+  reader = open_chapter("timing")
+  reader.set_all(Lengths(110, 30, 90, 70))
+  expect reader.strokes() == ["Even", "35.1°", "215.1°", "180.0°", "180.0°", "1.00"]
+  reader.set_all(Lengths(120, 38, 100, 77))
+  expect reader.strokes()[0] == "Quicker back"
+    and reader.strokes()[3..] == ["180.3°", "179.7°", "1.00"]
+}
+
+fn Reader.expect_no_strokes(self, kind: Str) {
+  expect @text(".strokes")
+    == "This linkage's type is {kind}. Strokes and limit positions are shown only for a crank-rocker."
+  expect @count(".stretched") + @count(".folded") == 0
+}
+
+test "any other linkage that's drawn is named, and has no strokes" {
+  reader = open_chapter("timing")
+  reader.set_all(Lengths(110, 44, 70, 85))
+  expect reader.strokes()[5] == "1.41"
+  reader.set(:input, 45)
+  reader.expect_no_strokes("Change-point")
+  reader.set_all(Lengths(150, 40, 60, 50))
+  reader.expect_no_strokes("Locked flat")
+  reader.set(:ground, 151)
+  expect reader.text(".strokes") == ""
+}
+
+test "each example is what it's called" {
+  reader = open_chapter("timing")
+  reader.click("Even strokes")
+  expect reader.strokes()[0] == "Even"
+  reader.click("A double-crank")
+  reader.expect_no_strokes("Double-crank")
+  reader.click("An input that rocks")
+  reader.expect_no_strokes("Triple-rocker")
+  reader.click("A quick return")
+  expect reader.strokes()[0] == "Quicker back"
 }

@@ -73,6 +73,13 @@ pub fn Mechanism.twin(self) -> Pose? {
   @pose_in(@assembly.other())
 }
 
+// This assembly's pose, with the input at another angle.
+pub fn Mechanism.pose_at(self, degrees: F64) -> Pose? {
+  claim if result is some(pose) { pose.lengths == @lengths and pose.is_in(@assembly) }
+
+  Mechanism(@lengths, degrees).pose_in(@assembly)
+}
+
 fn Mechanism.pose_in(self, assembly: Assembly) -> Pose? {
   if @lengths.slack() < 0 { return none }
   Pose(@lengths, travel.diagonal_at(@lengths, @opening()), @half, assembly)
