@@ -60,7 +60,7 @@ pub view Timing() {
         <Sliders bench={@linkage}/>
         <div class="strokes">
           if @found is some(found) {
-            <StrokeFigures found={found}/>
+            <StrokeFigures found={found} on.turn_to={@linkage.turn_to(value)}/>
           } else if @linkage.pose is not none {
             <p>
               "This linkage's type is " <b>{motion.classify(@linkage.lengths).title}</b>
@@ -107,7 +107,7 @@ view LimitPoses(mechanism: Mechanism, found: Strokes, view_from: Camera) {
   }
 }
 
-view StrokeFigures(found: Strokes) {
+view StrokeFigures(found: Strokes, on.turn_to: F64) {
   <h3>{found.pace.title}</h3>
   <dl>
     for position in LimitPosition.all {
@@ -117,4 +117,11 @@ view StrokeFigures(found: Strokes) {
     <div><dt>"Back takes"</dt> <dd>"{found.back().to_fixed(1)}°"</dd></div>
     <div><dt>"Time ratio"</dt> <dd>{found.time_ratio().to_fixed(2)}</dd></div>
   </dl>
+  <div class="chips">
+    for position in LimitPosition.all {
+      <button class="small" on.click={on.turn_to(found.input_at(position))}>
+        "Turn to {position.name}"
+      </button>
+    }
+  </div>
 }

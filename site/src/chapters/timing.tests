@@ -157,3 +157,25 @@ test "each example is what it's called" {
   reader.click("A quick return")
   expect reader.strokes()[0] == "Quicker back"
 }
+
+test "the buttons stop the motor and turn to each limit position, in the same assembly" {
+  reader = open_chapter("timing")
+  if each(false, true) {
+    reader.click("Run")
+    wait(1s)
+  }
+
+  for _ in 0..2 {
+    reader.click("Turn to stretched")
+    expect reader.readings() == ["29.5°", "67.6°", "0.00", "over 100"]
+  }
+
+  reader.click("Turn to folded")
+  expect reader.readings() == ["232.6°", "136.0°", "0.00", "over 100"]
+  expect reader.texts(".assembly p") == ["In its right-hand assembly"]
+  expect reader.text(".run") == "Run"
+
+  reader.repin()
+  reader.click("Turn to stretched")
+  expect reader.readings() == ["330.5°", "292.4°", "0.00", "over 100"]
+}

@@ -33,6 +33,11 @@ pub helper bench(name: Literal, start: Mechanism, starts_with_flywheel: Bool = f
     @rig.turn(direction, degrees)
   }
 
+  pub fn turn_to(degrees: F64) {
+    stop_motor()
+    @rig.turn_to(degrees)
+  }
+
   pub fn start_motor() {
     @rig.start(@has_flywheel)
     @running_bench = name

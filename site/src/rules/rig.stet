@@ -108,6 +108,33 @@ pub fn Rig.turn(edit self, direction: Direction, degrees: F64) {
   @record(copy @mechanism)
 }
 
+// Turns the input counterclockwise to this angle, however far that is, or until it meets a stop.
+pub fn Rig.turn_to(edit self, degrees: F64) {
+  require 0.0 <= degrees <= 360.0
+
+  spec step = turn_ahead(old @mechanism.degrees(), degrees) / 2.0
+  spec halfway = turned(old @mechanism, :counterclockwise, step)
+  claim identical(@mechanism, turned(halfway, :counterclockwise, step))
+  claim @mechanism.lengths == old @mechanism.lengths
+  claim @mechanism.assembly == old @mechanism.assembly
+
+  // One turn can't be more than 180 degrees.
+  half = turn_ahead(@mechanism.degrees(), degrees) / 2.0
+  @turn(:counterclockwise, half)
+  @turn(:counterclockwise, half)
+}
+
+// The counterclockwise turn between two angles. Rounding alone never sends the input right round.
+fn turn_ahead(from: F64, to: F64) -> F64 {
+  proved require 0.0 <= from <= 360.0, 0.0 <= to <= 360.0
+  claim 0.0 <= result < 360.0
+  claim any laps in [-360.0, 0.0, 360.0] { (from + result - to - laps).abs() <= 2.0 * rounding }
+  claim if (to - from).abs() <= rounding / 2.0 { result == 0.0 }
+
+  ahead = if to < from { to - from + 360.0 } else { to - from }
+  if rounding < ahead < 360.0 - rounding { ahead } else { 0.0 }
+}
+
 // Turns the input after a hand that has moved from one angle to another. A hand can slip on past a
 // stop, and the input then waits there until the hand comes back over it.
 pub fn Rig.steer(edit self, from: F64, to: F64) {

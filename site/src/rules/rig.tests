@@ -1,6 +1,9 @@
 import ./lengths { moving_links }
 import ./mechanism { Coarse, coarse_lengths }
 import ./motion
+import ./pose { Assembly }
+import ./ratios { Ratios }
+import ./strokes { LimitPosition, assembled, with_shortest_input }
 import ./vector { heading }
 
 const rocker = Lengths(80, 60, 55, 45)
@@ -134,4 +137,23 @@ test "either choice at a stop leaves the input free to turn" (
   rig.turn(direction, 180.0)
   if rebounds and rig.mechanism.can_rebound() { rig.rebound() } else { rig.push_through() }
   expect rig.mechanism.blockage() is none
+}
+
+test "from anywhere, the input turns counterclockwise to a limit position, and then stays" (
+  anything: Lengths,
+  tenths: u16,
+  assembly: Assembly,
+  position: LimitPosition,
+) {
+  (lengths, from) = (with_shortest_input(anything), F64(tenths % 3600) / 10.0)
+  to = strokes.find(lengths, assembly)?.input_at(position) else return
+  var rig = Rig(assembled(lengths, from, assembly))
+  rig.turn_to(to)
+  expect rig.mechanism.degrees().is_near(to, 1e-11)
+  expect ratios.find(rig.mechanism) == Ratios { speed: :hundredths(0), torque: :over_100 }
+
+  arrived = copy rig.mechanism
+  rig.turn_to(to)
+  expect rig.mechanism == arrived and not rig.swings.has_spun(:input)
+  expect turn_between(from + rig.swings.degrees(:input), to).abs() < 1e-4
 }
