@@ -8,7 +8,7 @@ import ./travel { Stop, diagonal_at, inner_limit, outer_limit }
 const steps_per_leg = 180
 
 // The part of the motion between the input's two limits, on one side of the ground line.
-data Leg { half: Half, assembly: Assembly }
+pub data Leg { half: Half, assembly: Assembly }
 
 fn Leg.after(self, stop: Stop?) -> Leg {
   Leg {
@@ -48,7 +48,7 @@ pub fn Circuit.poses(self) -> List<Pose> {
 }
 
 // The elbow moves fastest near a limit, so the steps are closest there.
-fn outward_poses(lengths: Lengths, leg: Leg) -> List<Pose> {
+pub fn outward_poses(lengths: Lengths, leg: Leg) -> List<Pose> {
   (low, high) = (inner_limit(lengths).degrees, outer_limit(lengths).degrees)
   List.filled_by(steps_per_leg + 1, step => {
     share = (1.0 - (math.pi * F64(step) / F64(steps_per_leg)).cos()) / 2.0
