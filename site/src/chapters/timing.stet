@@ -1,4 +1,5 @@
 // The chapter on where the output is, how fast it turns, and how much quicker it returns.
+import ../figure/angle_chart { AngleChart }
 import ../figure/camera { Camera }
 import ../figure/controls { Controls, RepinButton }
 import ../figure/examples { Example, Examples }
@@ -44,6 +45,7 @@ pub view Timing() {
     </div>
     <div class="figure paired">
       <div class="picture">
+        <AngleChart mechanism={@linkage.mechanism} limits={@found}/>
         <Readings mechanism={@linkage.mechanism}/>
       </div>
       <div class="machine">

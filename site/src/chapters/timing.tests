@@ -1,4 +1,4 @@
-import test_tabs { wait }
+import test_tabs { css, wait }
 import ../reader { Reader, is_at, open_chapter }
 
 with test_tabs
@@ -178,4 +178,23 @@ test "the buttons stop the motor and turn to each limit position, in the same as
   reader.repin()
   reader.click("Turn to stretched")
   expect reader.readings() == ["330.5°", "292.4°", "0.00", "over 100"]
+}
+
+test "the readings, the strokes and the chart's labels can be read at any width" {
+  set_time_limit(2m)
+  reader = open_chapter("timing")
+  reader.tab.click(css("#opening .run"))
+  for width in [320, 390, 865, 1280] {
+    reader.tab.resize(width, 800)
+    expect reader.readings() == ["70.0°", "78.6°", "0.45", "2.24"]
+    expect reader.strokes() == ["Quicker back", "29.5°", "232.6°", "203.1°", "156.9°", "1.29"]
+
+    figure = reader.tab.bounding_box(reader.find(".figure"))
+    parts = reader.tab.bounding_boxes(reader.find(":is(dt, dd, .chart text, .strokes button)"))
+    expect parts.size == 34
+    for i, part in parts {
+      expect part.height >= 12.0 and not parts[..i].any(other => other.overlaps(part))
+      expect figure.x < part.x and part.x + part.width < figure.x + figure.width
+    }
+  }
 }
