@@ -48,6 +48,10 @@ pub view Tuning() {
         ", and the other three lengths are "
         "yours. Fill the dashed outline without stalling the motor or straying into the red."
       </p>
+      <p>
+        "Mind the time ratio too. The tractor pushes mud slowly and returns quickly, while the van "
+        "and the car should take about as long each way."
+      </p>
     </div>
     <div class="figure paired">
       <div class="picture">
@@ -129,8 +133,19 @@ view Checklist(job: Job, lengths: Lengths) {
       >
         "Elbow 40° or more from in line"
       </Check>
+      <Check
+        is_met={performance?.keeps_time(job) else false}
+        found={performance?.time_ratio.to_fixed(2) else "–"}
+      >
+        "Time ratio {wanted_ratios(job)}"
+      </Check>
     </ul>
   </div>
+}
+
+fn wanted_ratios(job: Job) -> Text {
+  most = job.most_ratio.to_fixed(2)
+  if job.least_ratio > 1.0 { "{job.least_ratio.to_fixed(2)} to {most}" } else { "{most} or less" }
 }
 
 fn in_degrees(angle: F64?) -> Text {
@@ -156,7 +171,9 @@ view Help(job: Job, lengths: Lengths, edit wants_hint: Bool, on.solve: Lengths) 
       <b class="link-{hint.link.name}">{hint.link.name}</b> "."
     </p>
   } else {
-    <p>"The input and the output set the sweep. The coupler balances the force."</p>
+    <p>
+      "The input and the output set the sweep. The coupler balances the force and sets the time ratio."
+    </p>
   }
   <button
     class="small"

@@ -22,40 +22,77 @@ fn spans(angles: [F64], sweep: F64, tolerance: F64) -> Bool {
     and (angles.max() else 0.0).is_near(90.0 + sweep / 2.0, tolerance)
 }
 
-// By the law of cosines, 34, 96 and 69 mm sweep 59.81 degrees, and the elbow's worst is 42.68.
+// By the law of cosines, 40, 115 and 82 mm sweep 60.43 degrees, and the elbow's worst is 44.08.
 test "the brief, the clear glass and the blade all show the design's sweep" {
   reader = open_chapter("tuning")
-  reader.design(34, 96, 69)
-  expect reader.texts(".brief b") == ["Crank-rocker", "59.8°", "42.6°"]
-    and reader.count(".met") == 3
-  expect spans(reader.angles(".wiped"), 59.81, 0.02) and spans(reader.angles(".wanted"), 60.0, 0.02)
+  reader.design(40, 115, 82)
+  expect reader.texts(".brief b") == ["Crank-rocker", "60.4°", "44.0°", "1.13"]
+    and reader.count(".met") == 4
+  expect spans(reader.angles(".wiped"), 60.43, 0.02) and spans(reader.angles(".wanted"), 60.0, 0.02)
 
   var blades = List<F64>()
-  for _ in 0..24 {
-    reader.turn("clockwise", 1)
+  for _ in 0..36 {
+    reader.tab.press_in(reader.labeled("Input angle"), "shift+left")
     blades.extend(reader.angles(".blade"))
   }
 
-  expect spans(blades, 59.81, 0.3)
+  expect spans(blades, 60.43, 0.3)
 }
 
 test "each line of the brief can fail by itself" {
   reader = open_chapter("tuning")
-  reader.design(22, 100, 80)
-  expect reader.texts(".brief li:not(.met) b") == ["32.1°"]
-  reader.design(48, 120, 103)
-  expect reader.texts(".brief li:not(.met) b") == ["36.6°"]
+  reader.design(36, 120, 90)
+  expect reader.texts(".brief li:not(.met) b") == ["50.5°"]
+  reader.design(55, 82, 110)
+  expect reader.texts(".brief li:not(.met) b") == ["35.9°"]
+  reader.design(34, 96, 69)
+  expect reader.texts(".brief li:not(.met) b") == ["1.08"]
   reader.design(70, 100, 80)
-  expect reader.texts(".brief li:not(.met) b") == ["Triple-rocker", "–", "–"]
+  expect reader.texts(".brief li:not(.met) b") == ["Triple-rocker", "–", "–", "–"]
   reader.design(10, 20, 30)
   expect reader.texts(".brief b")[0] == "No loop" and reader.count(".blade") == 0
   expect reader.count(".done") == 0 and reader.count(".advice h3") == 0
 }
 
+// The design meets the other three lines, so its time ratio alone decides.
+fn Reader.expect_ratio(self, shown: Str, is_accepted: Bool) {
+  expect @texts(".brief b")[3] == shown
+  expect @text(".brief li:not(.met) b") == if is_accepted { "" } else { shown }
+  expect (@count("[aria-selected=true] .done") == 1) == is_accepted
+}
+
+test "the tractor needs a quick return, and is shown a design that has one" {
+  reader = open_chapter("tuning")
+  expect reader.text(".brief li:last-child").contains("Time ratio 1.13 to 1.17")
+  for (input, coupler, output, shown, is_accepted) in [
+    (40, 114, 82, "1.12", false), (40, 115, 82, "1.13", true), (48, 103, 100, "1.17", true),
+    (48, 104, 100, "1.18", false), (38, 100, 77, "1.00", false),
+  ] {
+    reader.design(input, coupler, output)
+    reader.expect_ratio(shown, is_accepted)
+  }
+
+  reader.click("Give me hints")
+  reader.click("Show me a design")
+  reader.expect_ratio("1.14", is_accepted: true)
+}
+
+test "the van and the car need strokes that are nearly even" {
+  reader = open_chapter("tuning")
+  for (job, input, coupler, output, shown, is_accepted) in [
+    (2, 50, 129, 78, "1.02", true), (2, 50, 130, 78, "1.03", false), (3, 41, 155, 58, "1.00", true),
+  ] {
+    reader.open_job(job)
+    expect reader.text(".brief li:last-child").contains("Time ratio 1.02 or less")
+    reader.design(input, coupler, output)
+    reader.expect_ratio(shown, is_accepted)
+  }
+}
+
 test "each vehicle keeps its design, and is done only while that passes" {
   reader = open_chapter("tuning")
   expect reader.texts(".stretchy") == ["input 22", "coupler 100", "output 80"]
-  reader.design(34, 96, 69)
+  reader.design(40, 115, 82)
   reader.click("On to the van")
   reader.design(44, 129, 69)
   reader.click("On to the car")
@@ -64,23 +101,23 @@ test "each vehicle keeps its design, and is done only while that passes" {
   expect reader.text(".advice h3") == "Three clear windshields"
 
   reader.open_job(1)
-  reader.expect_lengths(Lengths(120, 34, 96, 69))
+  reader.expect_lengths(Lengths(120, 40, 115, 82))
   reader.set(:input, 30)
   expect reader.count(".done") == 2 and reader.count(".advice h3") == 0
 }
 
 test "hints come only when they're asked for, and a design is shown after that" {
   reader = open_chapter("tuning")
-  reader.design(15, 103, 70)
+  reader.design(15, 125, 70)
   expect reader.count(".advice .hint") == 0
   reader.click("Give me hints")
   expect reader.text(".advice .hint") == "Try a longer input."
 
   // On the way to these lengths, it passes through a design that works.
-  reader.design(35, 150, 70)
+  reader.design(33, 150, 70)
   expect reader.text(".advice .hint") == "Try a shorter coupler."
   reader.click("Show me a design")
-  expect reader.count(".met") == 3 and reader.text(".advice h3") == "That's a wiper"
+  expect reader.count(".met") == 4 and reader.text(".advice h3") == "That's a wiper"
 }
 
 test "turning the crank wipes the drops off the glass" {

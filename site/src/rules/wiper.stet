@@ -3,38 +3,48 @@ import ./force { least_good_angle }
 import ./lengths { Lengths, Link, min_length, moving_links, nearest_length }
 import ./motion
 import ./pose
+import ./strokes
 
 pub const sweep_tolerance = 1.0
 
 // The ground is the distance between the motor and the wiper's shaft, which the vehicle fixes.
-pub table Job | title: Str | sweep: F64 | start: Lengths {
-  tractor     | "Tractor"  | 60.0       | Lengths(120, 22, 100, 80)
-  van         | "Van"      | 80.0       | Lengths(140, 60, 100, 65)
-  car         | "Car"      | 90.0       | Lengths(160, 40, 110, 120)
+pub table Job | title: Str | sweep: F64 | least_ratio: F64 | most_ratio: F64 | start: Lengths {
+  tractor     | "Tractor"  | 60.0       | 1.13             | 1.17            | Lengths(120, 22, 100, 80)
+  van         | "Van"      | 80.0       | 1.0              | 1.02            | Lengths(140, 60, 100, 65)
+  car         | "Car"      | 90.0       | 1.0              | 1.02            | Lengths(160, 40, 110, 120)
 }
 
-// Both angles are in the tenths of a degree that the page shows, so that it never shows a number
-// that seems to disagree with its mark.
-pub data Performance { sweep: F64, worst_angle: F64 }
+// Both angles are in the tenths of a degree that the page shows, and the ratio in its hundredths,
+// so that it never shows a number that seems to disagree with its mark.
+pub data Performance { sweep: F64, worst_angle: F64, time_ratio: F64 }
 
 // Only a crank-rocker can be a wiper. Any other stalls, spins its blade or may switch assemblies.
 pub fn measure(lengths: Lengths) -> Performance? {
   claim (result is not none) == (motion.classify(lengths) == :crank_rocker)
 
-  if motion.classify(lengths) != :crank_rocker { return none }
+  // The time ratio is the same in either assembly.
+  time_ratio = (try strokes.find(lengths, :right)).time_ratio()
 
   // The output turns back where the input and the coupler are in line, stretched out or folded.
   far = force.corner_angle(lengths.ground, lengths.output, F64(lengths.coupler + lengths.input))
   near = force.corner_angle(lengths.ground, lengths.output, F64(lengths.coupler - lengths.input))
-  in_tenths(far - near, force.worst_angle(lengths))
+  as_shown(far - near, force.worst_angle(lengths), time_ratio)
 }
 
-fn in_tenths(sweep: F64, worst_angle: F64) -> Performance {
-  Performance { sweep: sweep.round_to(1), worst_angle: (worst_angle * 10.0).floor() / 10.0 }
+fn as_shown(sweep: F64, worst_angle: F64, time_ratio: F64) -> Performance {
+  Performance {
+    sweep: sweep.round_to(1),
+    worst_angle: (worst_angle * 10.0).floor() / 10.0,
+    time_ratio: time_ratio.round_to(2),
+  }
 }
 
 pub fn Performance.covers(self, job: Job) -> Bool { (@sweep - job.sweep).abs() <= sweep_tolerance }
 pub fn Performance.pushes_well(self) -> Bool { @worst_angle >= least_good_angle }
+
+pub fn Performance.keeps_time(self, job: Job) -> Bool {
+  job.least_ratio <= @time_ratio <= job.most_ratio
+}
 
 // The angle between the output's two ends of travel, before any rounding.
 spec fn exact_sweep(lengths: Lengths) -> F64 {
@@ -50,12 +60,27 @@ spec fn stays_clear_of_line(lengths: Lengths, degrees: F64) -> Bool {
     and degrees <= force.corner_angle(coupler, output, F64(ground + input)) <= 180.0 - degrees
 }
 
+// The time ratio, before any rounding, is in the job's range or no further than this outside it.
+spec fn is_timed_within(job: Job, time_ratio: F64, leeway: F64) -> Bool {
+  if job == :tractor {
+    1.13 - leeway <= time_ratio <= 1.17 + leeway
+  } else {
+    time_ratio <= 1.02 + leeway
+  }
+}
+
 // The claims spell out the brief's figures, so that a slip in a constant can't change both. A sweep
 // that's out by just under 1.05 degrees is shown as out by 1.0, and so it passes.
 pub fn is_accepted(job: Job, lengths: Lengths) -> Bool {
   spec miss = (exact_sweep(lengths) - job.sweep).abs()
+  spec timing = strokes.find(lengths, :right)
   claim if result { miss <= 1.050001 and stays_clear_of_line(lengths, 39.999999) }
-  claim if motion.classify(lengths) == :crank_rocker
+  claim if result {
+    timing is some(found) and is_timed_within(job, found.time_ratio(), 0.005001)
+  }
+
+  claim if timing is some(found)
+      and is_timed_within(job, found.time_ratio(), 0.004999)
       and miss <= 1.049999
       and stays_clear_of_line(lengths, 40.000001) {
     result
@@ -68,45 +93,52 @@ pub fn is_accepted(job: Job, lengths: Lengths) -> Bool {
     motion.fate(lengths, :input) == :spins and motion.fate(lengths, :output) == :rocks
   }
 
-  proof if motion.classify(lengths) == :crank_rocker {
+  proof if timing is some(found) {
     prove pose.shortest_diagonal(lengths) == lengths.ground - lengths.input
     prove pose.longest_diagonal(lengths) == lengths.ground + lengths.input
-    rounding_keeps_marks(job, exact_sweep(lengths), force.worst_angle(lengths))
+    rounding_keeps_marks(job, exact_sweep(lengths), force.worst_angle(lengths), found.time_ratio())
   }
 
-  measure(lengths) is some(performance) and performance.covers(job) and performance.pushes_well()
+  measure(lengths) is some(performance)
+    and performance.covers(job)
+    and performance.pushes_well()
+    and performance.keeps_time(job)
 }
 
-proof fn rounding_keeps_marks(job: Job, sweep: F64, worst_angle: F64) {
-  require -181.0 <= sweep <= 181.0, -1.0 <= worst_angle <= 181.0
+proof fn rounding_keeps_marks(job: Job, sweep: F64, worst_angle: F64, time_ratio: F64) {
+  require -181.0 <= sweep <= 181.0, -1.0 <= worst_angle <= 181.0, time_ratio >= 0.999
 
-  spec shown = in_tenths(sweep, worst_angle)
+  spec shown = as_shown(sweep, worst_angle, time_ratio)
   claim if shown.covers(job) { (sweep - job.sweep).abs() <= 1.050001 }
   claim if (sweep - job.sweep).abs() <= 1.049999 { shown.covers(job) }
   claim if shown.pushes_well() { worst_angle >= 39.9999999 }
   claim if worst_angle >= 40.0000001 { shown.pushes_well() }
+  claim if shown.keeps_time(job) { is_timed_within(job, time_ratio, 0.005001) }
+  claim if is_timed_within(job, time_ratio, 0.004999) { shown.keeps_time(job) }
 }
 
 // Each job can be done, and none is done at the start.
 pub proof fn jobs_are_fair() {
-  claim is_accepted(:tractor, Lengths(Job.tractor.start.ground, 34, 96, 69))
+  claim is_accepted(:tractor, Lengths(Job.tractor.start.ground, 40, 115, 82))
   claim is_accepted(:van, Lengths(Job.van.start.ground, 44, 129, 69))
   claim is_accepted(:car, Lengths(Job.car.start.ground, 41, 155, 58))
   claim every job: Job { not is_accepted(job, job.start) }
 }
 
 // Some accepted designs for each job, which are found when the page is built.
-const designs: List<List<Lengths>> = Job.all.map(find_balanced_designs)
+const designs: List<List<Lengths>> = Job.all.map(find_designs)
 
 // Where coupler² + output² = ground² + input², the transmission angle strays equally far each side
-// of 90 degrees. That leaves the most room for a wide sweep, so only those designs are tried.
-fn find_balanced_designs(job: Job) -> List<Lengths> {
+// of 90 degrees. That leaves the most room for a wide sweep and makes the strokes even, so only
+// those designs are tried. The tractor gets its quick return from a coupler that's longer.
+fn find_designs(job: Job) -> List<Lengths> {
+  extra = if job == :tractor { 22.0 } else { 0.0 }
   var found = List<Lengths>()
   ground = job.start.ground
   for input in min_length..ground {
     for output in input..ground {
-      coupler = nearest_length(F64(ground * ground + input * input - output * output).sqrt())
-      lengths = Lengths(ground, input, coupler, output)
+      balanced = F64(ground * ground + input * input - output * output).sqrt()
+      lengths = Lengths(ground, input, nearest_length(balanced + extra), output)
       if is_accepted(job, lengths) { found.push(lengths) }
     }
   }

@@ -50,10 +50,17 @@ test "the design that's shown is accepted, and fits the vehicle" (job: Job, anyw
 }
 
 test "the brief's limits are met exactly at the figures that it gives" {
-  sweeps = [58.9, 59.0, 61.0, 61.1].map(sweep => Performance { sweep, worst_angle: 45.0 })
+  good = Performance { sweep: 60.0, worst_angle: 45.0, time_ratio: 1.15 }
+  sweeps = [58.9, 59.0, 61.0, 61.1].map(sweep => Performance { ..good, sweep })
   expect sweeps.map(performance => performance.covers(:tractor)) == [false, true, true, false]
-  expect Performance { sweep: 60.0, worst_angle: 40.0 }.pushes_well()
-  expect not Performance { sweep: 60.0, worst_angle: 39.9 }.pushes_well()
+  expect Performance { ..good, worst_angle: 40.0 }.pushes_well()
+  expect not Performance { ..good, worst_angle: 39.9 }.pushes_well()
+  for job in Job.all {
+    met = [1.0, 1.02, 1.03, 1.12, 1.13, 1.17, 1.18].filter(
+      time_ratio => Performance { ..good, time_ratio }.keeps_time(job)
+    )
+    expect met == if job == :tractor { [1.13, 1.17] } else { [1.0, 1.02] }
+  }
 }
 
 // Where the elbow is, seen from the wiper's shaft, when it's this far from the motor.
@@ -77,15 +84,28 @@ fn plain_sweep(ground: Int, input: Int, coupler: Int, output: Int) -> F64? {
   2.0 * (chord.length() / F64(2 * output)).asin().to_degrees()
 }
 
+// The strokes are half a turn, give or take the angle at the motor between the elbow's two ends.
+fn plain_time_ratio(ground: Int, input: Int, coupler: Int, output: Int) -> F64 {
+  far = Vector(F64(ground), 0.0) + elbow_at(ground, output, coupler + input)
+  near = Vector(F64(ground), 0.0) + elbow_at(ground, output, coupler - input)
+  between = (far.degrees() - near.degrees()).abs()
+  (180.0 + between) / (180.0 - between)
+}
+
 test "every design that the sliders allow is judged as the brief says, and none sweeps 100°" {
   set_time_limit(2m)
-  (job, ground, wanted) = each((Job.tractor, 120, 60.0), (Job.van, 140, 80.0), (Job.car, 160, 90.0))
+  (job, ground, wanted, least, most) = each(
+    (Job.tractor, 120, 60.0, 1.125, 1.175),
+    (Job.van, 140, 80.0, 0.0, 1.025),
+    (Job.car, 160, 90.0, 0.0, 1.025),
+  )
   for input in 10..=200 {
     for coupler in 10..=200 {
       for output in 10..=200 {
         sweep = plain_sweep(ground, input, coupler, output) else 0.0
         expect is_accepted(job, Lengths(ground, input, coupler, output))
-          == ((sweep - wanted).abs() < 1.05)
+          == ((sweep - wanted).abs() < 1.05
+            and least <= plain_time_ratio(ground, input, coupler, output) < most)
         expect sweep < 98.95
       }
     }
