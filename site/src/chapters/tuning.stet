@@ -145,7 +145,7 @@ view Checklist(job: Job, lengths: Lengths) {
 
 fn wanted_ratios(job: Job) -> Text {
   most = job.most_ratio.to_fixed(2)
-  if job.least_ratio > 1.0 { "{job.least_ratio.to_fixed(2)} to {most}" } else { "{most} or less" }
+  if job.least_ratio is some(least) { "{least.to_fixed(2)} to {most}" } else { "{most} or less" }
 }
 
 fn in_degrees(angle: F64?) -> Text {

@@ -5,8 +5,12 @@ import ../rules/ratios { Ratio }
 pub view Readings(mechanism: Mechanism) {
   <dl class="readings">
     if mechanism.pose() is some(pose) {
-      <div class="link-input"><dt>"Input angle"</dt> <dd>{angle_text(mechanism.degrees())}</dd></div>
-      <div class="link-output"><dt>"Output angle"</dt> <dd>{angle_text(pose.output_degrees())}</dd></div>
+      <div class="link-input">
+        <dt>"Input angle"</dt> <dd>{angle_text(mechanism.degrees())}</dd>
+      </div>
+      <div class="link-output">
+        <dt>"Output angle"</dt> <dd>{angle_text(pose.output_degrees())}</dd>
+      </div>
     }
     if ratios.find(mechanism) is some(found) {
       <div><dt>"Speed ratio"</dt> <dd>{ratio_text(found.speed)}</dd></div>

@@ -7,7 +7,12 @@ import ../rules/rig { Rig }
 // One motor runs at a time, so that figures which have scrolled away don't keep the page busy.
 var running_bench: Text? = none
 
-pub helper bench(name: Literal, start: Mechanism, starts_with_flywheel: Bool = false, waits_at_change_points: Bool = false) {
+pub helper bench(
+  name: Literal,
+  start: Mechanism,
+  starts_with_flywheel: Bool = false,
+  waits_at_change_points: Bool = false,
+) {
   pub var rig = Rig(start, waits_at_change_points)
   pub var has_flywheel = starts_with_flywheel
 

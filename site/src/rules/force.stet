@@ -50,6 +50,8 @@ pub fn shown_tenths(degrees: F64) -> Int {
 
 // The nearest that the coupler and the output ever come to being in line.
 pub fn worst_angle(lengths: Lengths) -> F64 {
+  claim -1.0 <= result <= 181.0
+
   (narrowest, widest) = angle_range(lengths)
   min(from_in_line(narrowest), from_in_line(widest))
 }

@@ -1,6 +1,6 @@
 // The wiper's design brief, how a linkage measures up to it, and what to change next.
 import ./force { least_good_angle }
-import ./lengths { Lengths, Link, min_length, moving_links, nearest_length }
+import ./lengths { Lengths, Link, max_length, min_length, moving_links, nearest_length }
 import ./motion
 import ./pose
 import ./strokes
@@ -8,10 +8,10 @@ import ./strokes
 pub const sweep_tolerance = 1.0
 
 // The ground is the distance between the motor and the wiper's shaft, which the vehicle fixes.
-pub table Job | title: Str | sweep: F64 | least_ratio: F64 | most_ratio: F64 | start: Lengths {
-  tractor     | "Tractor"  | 60.0       | 1.13             | 1.17            | Lengths(120, 22, 100, 80)
-  van         | "Van"      | 80.0       | 1.0              | 1.02            | Lengths(140, 60, 100, 65)
-  car         | "Car"      | 90.0       | 1.0              | 1.02            | Lengths(160, 40, 110, 120)
+pub table Job | title: Str | sweep: F64 | least_ratio: F64? | most_ratio: F64 | start: Lengths {
+  tractor     | "Tractor"  | 60.0       | 1.13              | 1.17            | Lengths(120, 22, 100, 80)
+  van         | "Van"      | 80.0       | none              | 1.02            | Lengths(140, 60, 100, 65)
+  car         | "Car"      | 90.0       | none              | 1.02            | Lengths(160, 40, 110, 120)
 }
 
 // Both angles are in the tenths of a degree that the page shows, and the ratio in its hundredths,
@@ -43,11 +43,14 @@ pub fn Performance.covers(self, job: Job) -> Bool { (@sweep - job.sweep).abs() <
 pub fn Performance.pushes_well(self) -> Bool { @worst_angle >= least_good_angle }
 
 pub fn Performance.keeps_time(self, job: Job) -> Bool {
-  job.least_ratio <= @time_ratio <= job.most_ratio
+  if job.least_ratio is some(least) and @time_ratio < least { return false }
+  @time_ratio <= job.most_ratio
 }
 
 // The angle between the output's two ends of travel, before any rounding.
 spec fn exact_sweep(lengths: Lengths) -> F64 {
+  claim -181.0 <= result <= 181.0
+
   Lengths { ground, input, coupler, output } = lengths
   force.corner_angle(ground, output, F64(coupler + input))
     - force.corner_angle(ground, output, F64(coupler - input))
@@ -73,14 +76,14 @@ spec fn is_timed_within(job: Job, time_ratio: F64, leeway: F64) -> Bool {
 // that's out by just under 1.05 degrees is shown as out by 1.0, and so it passes.
 pub fn is_accepted(job: Job, lengths: Lengths) -> Bool {
   spec miss = (exact_sweep(lengths) - job.sweep).abs()
-  spec timing = strokes.find(lengths, :right)
+  spec timing = strokes.find(lengths, :right)?.time_ratio()
   claim if result { miss <= 1.050001 and stays_clear_of_line(lengths, 39.999999) }
   claim if result {
-    timing is some(found) and is_timed_within(job, found.time_ratio(), 0.005001)
+    timing is some(time_ratio) and is_timed_within(job, time_ratio, 0.005001)
   }
 
-  claim if timing is some(found)
-      and is_timed_within(job, found.time_ratio(), 0.004999)
+  claim if timing is some(time_ratio)
+      and is_timed_within(job, time_ratio, 0.004999)
       and miss <= 1.049999
       and stays_clear_of_line(lengths, 40.000001) {
     result
@@ -93,10 +96,12 @@ pub fn is_accepted(job: Job, lengths: Lengths) -> Bool {
     motion.fate(lengths, :input) == :spins and motion.fate(lengths, :output) == :rocks
   }
 
-  proof if timing is some(found) {
+  proof if timing is some(time_ratio) {
     prove pose.shortest_diagonal(lengths) == lengths.ground - lengths.input
     prove pose.longest_diagonal(lengths) == lengths.ground + lengths.input
-    rounding_keeps_marks(job, exact_sweep(lengths), force.worst_angle(lengths), found.time_ratio())
+    prove if force.worst_angle(lengths) >= 39.9999999 { stays_clear_of_line(lengths, 39.999999) }
+    prove if stays_clear_of_line(lengths, 40.000001) { force.worst_angle(lengths) >= 40.0000001 }
+    rounding_keeps_marks(job, exact_sweep(lengths), force.worst_angle(lengths), time_ratio)
   }
 
   measure(lengths) is some(performance)
@@ -106,7 +111,7 @@ pub fn is_accepted(job: Job, lengths: Lengths) -> Bool {
 }
 
 proof fn rounding_keeps_marks(job: Job, sweep: F64, worst_angle: F64, time_ratio: F64) {
-  require -181.0 <= sweep <= 181.0, -1.0 <= worst_angle <= 181.0, time_ratio >= 0.999
+  require -181.0 <= sweep <= 181.0, -1.0 <= worst_angle <= 181.0
 
   spec shown = as_shown(sweep, worst_angle, time_ratio)
   claim if shown.covers(job) { (sweep - job.sweep).abs() <= 1.050001 }
@@ -148,9 +153,15 @@ fn find_designs(job: Job) -> List<Lengths> {
 
 fn change(from: Lengths, to: Lengths, link: Link) -> Int { to.get(link) - from.get(link) }
 
+fn distance(from: Lengths, to: Lengths) -> Int {
+  moving_links.sum(link => change(from, to, link).abs())
+}
+
 // The one of those designs that takes the fewest millimeters of change to reach.
 pub fn nearest_design(job: Job, lengths: Lengths) -> Lengths {
   claim is_accepted(job, result) and result.ground == job.start.ground
+  claim designs[Int(job)].has(result)
+  claim every design in designs[Int(job)] { distance(lengths, result) <= distance(lengths, design) }
 
   // The designs are constants, so the prover can judge each one.
   prove every each_job: Job {
@@ -159,8 +170,7 @@ pub fn nearest_design(job: Job, lengths: Lengths) -> Lengths {
     }
   }
 
-  designs[Int(job)].min_by(design => moving_links.sum(link => change(lengths, design, link).abs()))
-    else panic("every job has a design")
+  designs[Int(job)].min_by(design => distance(lengths, design)) else panic("every job has a design")
 }
 
 pub data Hint { link: Link, is_too_short: Bool }
@@ -173,4 +183,30 @@ pub fn hint(job: Job, lengths: Lengths) -> Hint? {
   design = nearest_design(job, lengths)
   link = try moving_links.max_by(each => change(lengths, design, each).abs())
   Hint { link, is_too_short: change(lengths, design, link) > 0 }
+}
+
+// The sliders always let a hint be followed, and each millimeter brings an accepted design nearer.
+// So the hints can't go on forever, and they stop only at a design that's accepted.
+pub proof fn hints_get_there(job: Job, lengths: Lengths, link: Link, is_too_short: Bool) {
+  require lengths.ground == job.start.ground
+  require hint(job, lengths) == Hint { link, is_too_short }
+
+  spec length = lengths.get(link) + (if is_too_short { 1 } else { -1 })
+  claim min_length <= length <= max_length
+    and left_to_go(job, lengths.changed(link, length)) < left_to_go(job, lengths)
+
+  spec design = nearest_design(job, lengths)
+  prove if is_too_short {
+    change(lengths, design, link) > 0
+  } else {
+    change(lengths, design, link) < 0
+  }
+
+  spec next = lengths.changed(link, length)
+  prove distance(next, design) < distance(lengths, design) by { cases link }
+  prove left_to_go(job, next) <= distance(next, design)
+}
+
+spec fn left_to_go(job: Job, lengths: Lengths) -> Int {
+  distance(lengths, nearest_design(job, lengths))
 }
