@@ -1,7 +1,7 @@
 /* This keeps its size when there's nothing to chart, so that a jam moves no slider. */
 .chart { display: grid; place-items: center; aspect-ratio: 320 / 270; container-type: size }
 
-svg { display: block; width: 100% }
+svg { display: block; width: 100%; overflow: visible }
 p { margin: 1rem; color: var(--faint); font-size: 0.9rem; text-align: center }
 text { fill: var(--faint); font-size: 13px; text-anchor: middle }
 .up { text-anchor: end }
