@@ -79,24 +79,34 @@ that, and the next round keeps the marks and the score. That the linkage on show
 lengths is checked after each event in the tests, and isn't proved.
 
 **The chart, the readings and the limit positions describe the linkage as it's drawn,** in its present
-assembly.
+assembly. This is only tested. On generated linkages, the speed ratio is compared with how fast the
+output is seen to turn, every point of a curve has to close the loop, and the marker has to stay on its
+curve. At a limit position, the input and coupler have to be in line and the output at its furthest.
+It's proved that "Turn to stretched" and "Turn to folded" are made of ordinary counterclockwise turns.
+That they arrive is only tested.
 
-**No number is shown where there isn't one.** A jammed linkage has no chart or ratios, lengths with no
-loop have no angles either, and the ratios are undecided at a change point. Only a crank-rocker has
-strokes.
+**No number is shown where there isn't one.** It's proved that there are ratios just when the loop can
+move, and strokes just when it's a crank-rocker. It's also proved that both ratios are undecided when
+the input rests at a change point, and that only a borderline linkage's ever are. The ratios at a dead
+point, the chart's gaps, and that a jammed linkage has no chart are only tested.
 
-**"Even" is exact.** It's decided in whole numbers, by ground² + input² = coupler² + output².
+**"Even" is exact.** It's decided in whole numbers. It's proved that the strokes are called even just
+when ground² + input² = coupler² + output², and that "Quicker back" and "Quicker out" agree with the
+exact cosines of the limit positions. That they agree with the angles that are shown is only tested.
 
-**Following the wiper's hints always leads to a design that meets all four lines of the brief.** The
-fourth is the time ratio, which is 1.13 to 1.17 for the tractor, and 1.02 or less for the van and car.
+**A wiper is accepted just when it meets all four lines of the brief.** It's proved that it's accepted
+just when it's a crank-rocker, its sweep is within 1.05° of the job's, its elbow is 40° or more from in
+line with the input at 0° and at 180°, and its time ratio rounds into the job's range, all give or take
+a millionth. That range is 1.13 to 1.17 for the tractor, and 1.02 or less for the van and the car. Its
+input then spins and its output rocks. It's also proved that each job starts without an accepted
+design, and that "Show me a design" picks one. Those claims share the law of cosines and the working of
+the time ratio with the code, so a test also judges every design that the sliders allow against a plain
+version of the brief. That the elbow is at its worst in those two positions, and that the sweep is what
+the output swings through, are only tested.
 
-**A wiper is accepted just when it meets the brief.** It's proved that it's accepted just when it's a
-crank-rocker, its sweep is within 1.05° of the job's, and its elbow is 40° or more from in line
-with the input at 0° and at 180°, all give or take a millionth of a degree. Its input then spins and
-its output rocks. It's also proved that each job starts without an accepted design, and that "Show me
-a design" picks one. Those claims share the law of cosines with the code, so a test also judges every
-design that the sliders allow against a plain version of the brief. That the elbow is at its worst in
-those two positions, and that the sweep is what the output swings through, are only tested.
+**Following the hints always gets there.** It's proved that there's a hint just when the design isn't
+accepted, that the sliders have room to follow it, and that each millimeter of following it shortens
+the way to the nearest of a fixed list of accepted designs.
 
 **The angle at the elbow agrees with its badge.** It's proved that the figure is within a tenth of a
 degree of the angle that's worked out, and is from 40.0° to 140.0° just when it's called good.
@@ -106,10 +116,9 @@ slider shows both its buttons, at least 24 pixels each way, and a press changes 
 controls keep room for their longest message, so a stretch doesn't move the sliders up or down. This is
 only tested, at a selection of widths.
 
-The pen's curves, the dials, the transmission angle and its shading, the shapes on the map, and where
-the wiper's hints lead are only tested. So is the essay's limit of 100° on a wiper's sweep, for every
-design that fits the three vehicles. Its remarks on history and on real machines are neither proved
-nor tested.
+The pen's curves, the dials, the transmission angle and its shading, and the shapes on the map are
+only tested. So is the essay's limit of 100° on a wiper's sweep, for every design that fits the three
+vehicles. Its remarks on history and on real machines are neither proved nor tested.
 
 ## Choices that the brief left open
 
@@ -142,11 +151,12 @@ nor tested.
 
 ## The code
 
-- site/src/rules has the geometry, Grashof's rule, the map, the game and the wiper's brief. It has no
-  vars or views. Start with motion.stet, pose.stet and mechanism.stet.
+- site/src/rules has the geometry, Grashof's rule, the map, the game, the timing and the wiper's
+  brief. It has no vars or views. Start with motion.stet, pose.stet and mechanism.stet.
 - site/src/figure has the parts that figures are made from.
 - site/src/chapters has the essay, a file to a chapter. Their tests use site/src/reader.tests.
 
 The page uses Stet's look, icons and tabs. It leaves out extra/zoomable and extra/gestures, since
 each picture frames itself and a drag there moves the mechanism, and widgets/toasts, since a switch
-of assembly has to stay beside its picture. It has no tables.
+of assembly has to stay beside its picture. It has no tables, and draws its own charts, for which Stet
+has no part.
