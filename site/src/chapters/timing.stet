@@ -72,7 +72,7 @@ pub view Timing() {
         </div>
         <div class="stack">
           <Examples bench={@linkage} examples={choices}/>
-          <RepinButton bench={@linkage}/>
+          <RepinButton bench={@linkage} class="small"/>
         </div>
       </div>
     </div>

@@ -66,8 +66,8 @@ pub view RunButton(bench: bench, ...button) {
   </button>
 }
 
-pub view RepinButton(bench: bench) {
-  <button disabled={not bench.mechanism.can_move()} on.click={bench.reassemble()}>
+pub view RepinButton(bench: bench, ...button) {
+  <button disabled={not bench.mechanism.can_move()} on.click={bench.reassemble()} ...>
     <Icon name={icons.wrench}/> "Pin the elbow on the other side"
   </button>
 }
