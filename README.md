@@ -85,6 +85,13 @@ curve. At a limit position, the input and coupler have to be in line and the out
 It's proved that "Turn to stretched" and "Turn to folded" are made of ordinary counterclockwise turns.
 That they arrive is only tested.
 
+**Driving from the other end shows the same linkage from behind.** Chapter 7's button stops the motor,
+exchanges the input's and the output's lengths, and shows the mirror image of what was drawn. It's never
+a jump, and a second press brings back the lengths and the position. The button is disabled where
+nothing can move, and where the elbow is on the input's pivot.
+
+**The links' labels stay apart** in chapter 7's examples, as they're set up or repinned, on a phone too.
+
 **No number is shown where there isn't one.** It's proved that there are ratios just when the loop can
 move, and strokes just when it's a crank-rocker. It's also proved that both ratios are undecided when
 the input rests at a change point, and that only a borderline linkage's ever are. The ratios at a dead
@@ -120,6 +127,15 @@ The pen's curves, the dials, the transmission angle and its shading, and the sha
 only tested. So is the essay's limit of 100° on a wiper's sweep, for every design that fits the three
 vehicles. Its remarks on history and on real machines are neither proved nor tested.
 
+## Choices that the owner has settled
+
+- Only chapter 7 waits after a choice at a change point. Its input stays there until it's turned, so
+  the ratios stay undecided.
+- Chapter 7's chart leaves out an input's mirror range. An input that rocks between two dead points on
+  one side of the ground line can't reach the mirror image of that range, even by repinning the elbow.
+  Chapter 5 charts and shades both ranges.
+- The wiper's time ratio doesn't ask which stroke is the quicker.
+
 ## Choices that the brief left open
 
 - Nothing is saved, and a reload starts again. That includes the score, the map's discoveries and the
@@ -142,11 +158,14 @@ vehicles. Its remarks on history and on real machines are neither proved nor tes
 - Force passes poorly where the transmission angle is under 40° or over 140°.
 - A wiper has to be a crank-rocker, so a change point is refused. Its sweep is judged at the tenth of
   a degree that's shown, and its time ratio at the two decimals.
-- After a choice at a stop, the input moves on by up to 12° to show what was chosen. But at a change
-  point in chapter 7 it waits to be turned, so the ratios stay undecided.
-- An input that rocks between two dead points on one side of the ground line can't reach the mirror
-  image of that range, even by repinning the elbow. So chapter 7's chart has no line there, though
-  chapter 5 charts and shades both ranges.
+- After a choice at a stop, the input moves on by up to 12° to show what was chosen, except at a
+  change point in chapter 7.
+- Driving from the other end makes the old tip the elbow, and the loop may turn the other way there.
+  The assembly then has the other name, and the strip announces a switch. At a dead point or a change
+  point either name fits, so it stays, unless a second press is bringing back the old one. A press at a
+  change point asks again for the way on.
+- A kite or rhombus with its tip on the output's pivot can be driven from the other end. But that puts
+  its elbow on the input's pivot, which disables the button, so there's no second press.
 - One motor runs at a time. The opening one starts by itself, unless the device asks for less motion.
 
 ## The code
