@@ -49,6 +49,14 @@ pub fn Lengths.changed(self, link: Link, length: Length) -> Lengths {
   }
 }
 
+// The same loop, with the output as its input.
+pub fn Lengths.swapped(self) -> Lengths {
+  claim result.input == @output and result.output == @input
+  claim result.ground == @ground and result.coupler == @coupler
+
+  Lengths { ..self, input: @output, output: @input }
+}
+
 pub fn Lengths.total(self) -> Int { @ground + @input + @coupler + @output }
 
 // The links from shortest to longest. Links of equal length stay in the loop's order.
