@@ -6,6 +6,7 @@ table explain(cause: SwitchCause) -> Str {
   :change_point => "went through a change point"
   :reassembled  => "the elbow was pinned on the other side"
   :set_up       => "a new example was set up"
+  :swapped_ends => "it was driven from the other end"
 }
 
 pub view AssemblyBadge(mechanism: Mechanism) {

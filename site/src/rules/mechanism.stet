@@ -2,13 +2,16 @@
 import ./jump { Jump }
 import ./lengths { Lengths }
 import ./motion
+import ./other_end { Stance }
 import ./pose { Assembly, Half, Pose }
 import ./travel { Limit, Opening, Stop, inner_limit, outer_limit, rounding }
 import ./vector { turn_between }
 
 pub type Direction = counterclockwise | clockwise
 
-pub type SwitchCause = dead_point | change_point | reassembled | set_up
+pub type SwitchCause = dead_point | change_point | reassembled | set_up | swapped_ends
+
+data Swap { from: Stance, to: Stance } where to.lengths == from.lengths.swapped()
 
 pub type Mechanism {
   pub readonly lengths: Lengths,
@@ -21,6 +24,8 @@ pub type Mechanism {
   // The input's angle from the ground line. It's kept while a change of length puts it out of
   // reach, so that undoing the change restores the position.
   wanted_angle: Opening,
+  // Both assemblies have the same mirror image at a stop, so swapping back has to remember which.
+  last_swap: Swap? = none,
 }
   // It starts out right-handed, so its assembly has to agree with the switches that the page shows.
   claim @switch_count >= 0 and (@assembly == :right) == (@switch_count % 2 == 0)
@@ -288,6 +293,69 @@ pub fn Mechanism.rebound(edit self) {
   claim @has_stayed(old self) and (@half != old @half) == old @can_rebound()
 
   if @can_rebound() { @half = @half.other() }
+}
+
+fn Mechanism.stance(self) -> Stance {
+  Stance { lengths: @lengths, angle: @wanted_angle, half: @half, assembly: @assembly }
+}
+
+pub fn Mechanism.can_swap_ends(self) -> Bool {
+  claim if result { motion.fate(@lengths, :input) != :jams }
+
+  @can_move() and @pose() is some(pose) and not other_end.has_elbow_on_pivot(pose)
+}
+
+// Shows the same linkage from behind, so that its output is the input. The elbow is then another
+// pin, and the loop may turn the other way there, which is a switch.
+pub fn Mechanism.swap_ends(edit self) {
+  claim if old @can_swap_ends() {
+    @lengths == (old @lengths).swapped()
+  } else {
+    identical(self, old self)
+  }
+
+  claim @jump_count == old @jump_count and @last_jump == old @last_jump
+  claim if @assembly == old @assembly {
+    @switch_count == old @switch_count and @last_switch == old @last_switch
+  } else {
+    @switch_count == old @switch_count + 1 and @last_switch == :swapped_ends
+  }
+
+  if not @can_swap_ends() { return }
+  from = @stance()
+  to = if @last_swap is some(last) and last.to == from {
+    last.from
+  } else {
+    other_end.find(@pose() else panic("the loop can move"), @half, @assembly)
+  }
+
+  @lengths = to.lengths
+  @wanted_angle = to.angle
+  @half = to.half
+  @last_swap = Swap { from, to }
+  if to.assembly != @assembly { @switch(:swapped_ends) }
+}
+
+pub spec fn Mechanism.swapped(self) -> Mechanism {
+  var after = self
+  after.swap_ends()
+  after
+}
+
+// Nothing is lost by swapping twice, not even to rounding.
+pub proof fn swaps_undo_each_other(before: Mechanism) {
+  require before.can_swap_ends(), before.swapped().can_swap_ends()
+
+  spec after = before.swapped().swapped()
+  claim after.lengths == before.lengths and after.assembly == before.assembly
+  claim after.half == before.half and after.opening() == before.opening()
+}
+
+// Any linkage that moves can be driven from either end, wherever it is, unless it's a kite or a
+// rhombus.
+pub proof fn only_kites_refuse_a_swap(before: Mechanism) {
+  require before.can_move(), motion.classify(before.lengths) is not :kite | :rhombus
+  claim before.can_swap_ends() and before.swapped().can_swap_ends()
 }
 
 // A switch is announced with the drawing, so none may be made while there isn't one.

@@ -1,3 +1,5 @@
+import ./lengths { Link }
+import ./other_end { is_mirror_of }
 import ./vector { Vector, heading }
 
 fn Mechanism.drawn(self) -> Pose { @pose() else panic("the loop doesn't close") }
@@ -122,7 +124,14 @@ fn creep(edit mechanism: Mechanism, direction: Direction, degrees: Int) {
 const examples = [Lengths(100, 40, 110, 80), Lengths(80, 60, 55, 45), Lengths(200, 10, 10, 10)]
 
 type ExampleNumber = Int where 0 <= it <= 2
-type Change = set_up(ExampleNumber) | stretch(ExampleNumber) | reassemble | turn | push_through
+
+type Change =
+  | set_up(ExampleNumber)
+  | stretch(ExampleNumber)
+  | reassemble
+  | turn
+  | push_through
+  | swap_ends
 
 test "a drawing in another assembly than the last one has a new switch to announce" (
   changes: List<Change>,
@@ -136,6 +145,7 @@ test "a drawing in another assembly than the last one has a new switch to announ
       :reassemble => if mechanism.can_move() { mechanism.reassemble() }
       :turn => mechanism.turn(:clockwise, 170.0)
       :push_through => mechanism.push_through()
+      :swap_ends => mechanism.swap_ends()
     }
 
     if mechanism.pose() is none { continue }
@@ -143,4 +153,43 @@ test "a drawing in another assembly than the last one has a new switch to announ
       or mechanism.switch_count == last_drawn.switch_count + 1
     last_drawn = mechanism
   }
+}
+
+type Step = swap_ends | reassemble | push_through | turn(Direction, u8) | stretch(Link, Coarse)
+
+test "whatever came before, a swap shows the mirror image, and a second one undoes it" (
+  sizes: (Coarse, Coarse, Coarse, Coarse),
+  steps: List<Step>,
+) {
+  var mechanism = Mechanism(coarse_lengths(sizes), 70.0)
+  for step in steps {
+    match step {
+      :swap_ends => mechanism.swap_ends()
+      :reassemble => if mechanism.can_move() { mechanism.reassemble() }
+      :push_through => mechanism.push_through()
+      :turn(direction, degrees) => mechanism.turn(direction, F64(degrees % 181))
+      :stretch(link, size) => mechanism.resize(mechanism.lengths.changed(link, size * 30))
+    }
+
+    if not mechanism.can_swap_ends() { continue }
+    var swapped = copy mechanism
+    swapped.swap_ends()
+    expect is_mirror_of(swapped.drawn(), mechanism.drawn(), 0.01)
+    if swapped.can_swap_ends() {
+      swapped.swap_ends()
+      expect swapped.drawn() == mechanism.drawn() and swapped.assembly == mechanism.assembly
+    } else {
+      expect (mechanism.drawn().tip - mechanism.drawn().output_pivot()).length() < 0.002
+    }
+  }
+}
+
+test "a swap at a dead point can be a switch, and then so is swapping back" {
+  var mechanism = Mechanism(Lengths(100, 85, 70, 80), 0.0)
+  mechanism.turn(:clockwise, 170.0)
+  mechanism.swap_ends()
+  expect mechanism.assembly == :left and mechanism.last_switch == :swapped_ends
+  mechanism.swap_ends()
+  expect mechanism.assembly == :right and mechanism.switch_count == 2
+  expect mechanism.blockage() == (Stop.dead_point, Direction.clockwise)
 }

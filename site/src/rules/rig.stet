@@ -87,6 +87,13 @@ pub fn Rig.reassemble(edit self) {
   @forget()
 }
 
+pub fn Rig.swap_ends(edit self) {
+  claim identical(@mechanism, (old @mechanism).swapped())
+
+  @mechanism.swap_ends()
+  @forget()
+}
+
 pub fn Rig.turn(edit self, direction: Direction, degrees: F64) {
   require 0.0 <= degrees <= 180.0
   claim identical(@mechanism, turned(old @mechanism, direction, degrees))
