@@ -1,4 +1,5 @@
 // The chapter on where the output is, how fast it turns, and how much quicker it returns.
+import icons { Icon }
 import ../figure/angle_chart { AngleChart }
 import ../figure/camera { Camera }
 import ../figure/controls { Controls, RepinButton }
@@ -73,6 +74,13 @@ pub view Timing() {
         <div class="stack">
           <Examples bench={@linkage} examples={choices}/>
           <RepinButton bench={@linkage} class="small"/>
+          <button
+            class="small"
+            disabled={not @linkage.mechanism.can_swap_ends()}
+            on.click={@linkage.swap_ends()}
+          >
+            <Icon name={icons.arrow_left_right}/> "Drive from the other end"
+          </button>
         </div>
       </div>
     </div>
@@ -92,6 +100,13 @@ pub view Timing() {
         "The strokes are even just when ground² + input² = coupler² + output². A near miss may "
         "still round to 1.00. Pin the elbow on the other side, and the time ratio stays the same, "
         "but the slow stroke becomes the quick one."
+      </p>
+      <p>
+        "A " <em>"treadle"</em>
+        " drives a crank-rocker by its rocker, as the foot does on an old sewing machine. Drive this "
+        "one from the other end, and you see it from behind, with its limit positions turned into "
+        "dead points. No push on the treadle can move the crank there, so the machine needs a "
+        "flywheel to carry it through, and sometimes a hand on the wheel to start it."
       </p>
     </div>
   </Section>

@@ -1,5 +1,6 @@
 import test_tabs { css, wait }
 import ../reader { Reader, is_at, open_chapter }
+import ../rules/lengths { Link }
 
 with test_tabs
 
@@ -197,4 +198,132 @@ test "the readings, the strokes and the chart's labels can be read at any width"
       expect figure.x < part.x and part.x + part.width < figure.x + figure.width
     }
   }
+}
+
+const swap_button = "Drive from the other end"
+
+fn Reader.swap_ends(self) { @click(swap_button) }
+fn Reader.can_swap_ends(self) -> Bool { not @tab.is_disabled(@button(swap_button)) }
+
+// The sliders show these lengths, and the bars are drawn at them.
+fn Reader.expect_sliders(self, lengths: Lengths) {
+  expect @texts(".length") == Link.all.map(link => "{lengths.get(link)} mm")
+  @expect_lengths(lengths)
+}
+
+test "from the other end a crank-rocker is a rocker-crank, and a second press brings it back" {
+  reader = open_chapter("timing")
+  expect reader.tab.count(css("button", text: swap_button)) == 1
+  (words, curve) = (reader.text(".figure"), reader.attribute(".chart .bold", "d"))
+  reader.swap_ends()
+  reader.expect_sliders(Lengths(100, 80, 110, 40))
+  expect reader.readings() == ["101.4°", "110.0°", "2.24", "0.45"]
+  reader.expect_no_strokes("Rocker-crank")
+  expect reader.texts(".assembly p") == ["In its right-hand assembly"]
+  expect reader.attribute(".chart .bold", "d") != curve
+
+  reader.swap_ends()
+  reader.expect_sliders(Lengths(100, 40, 110, 80))
+  expect reader.readings() == ["70.0°", "78.6°", "0.45", "2.24"] and reader.strokes()[5] == "1.29"
+  expect reader.text(".figure") == words and reader.attribute(".chart .bold", "d") == curve
+}
+
+test "the other end turns as far as a dead point" {
+  reader = open_chapter("timing")
+  reader.swap_ends()
+  reader.turn("clockwise", 1)
+  expect reader.readings() == ["86.4°", "79.5°", "1.94", "0.52"]
+  reader.turn("counterclockwise", 2)
+  expect reader.readings() == ["112.4°", "150.5°", "over 100", "0.00"]
+  expect reader.text(".situation b") == "Dead point."
+}
+
+test "a limit position is a dead point from the other end" {
+  reader = open_chapter("timing")
+  reader.click("Turn to stretched")
+  reader.swap_ends()
+  expect reader.text(".situation b") == "Dead point."
+  expect reader.readings() == ["112.4°", "150.5°", "over 100", "0.00"]
+  reader.swap_ends()
+  expect reader.readings() == ["29.5°", "67.6°", "0.00", "over 100"]
+}
+
+test "a dead point doesn't stop the other end" {
+  (direction, angle) = each(("clockwise", "17.6°"), ("counterclockwise", "47.6°"))
+  reader = open_chapter("timing")
+  reader.click("An input that rocks")
+  reader.turn("counterclockwise", 3)
+  reader.swap_ends()
+  reader.expect_sliders(Lengths(100, 80, 70, 85))
+  expect reader.readings() == ["32.6°", "71.9°", "0.00", "over 100"]
+  expect reader.count(".situation b") == 0
+  reader.turn(direction, 1)
+  expect reader.readings()[0] == angle
+}
+
+test "driving from the other end stops the motor" {
+  reader = open_chapter("timing")
+  reader.click("A double-crank")
+  reader.swap_ends()
+  reader.expect_sliders(Lengths(60, 110, 110, 130))
+  expect reader.readings() == ["138.7°", "110.0°", "0.79", "1.27"]
+  reader.click("Run")
+  wait(100ms)
+  reader.swap_ends()
+  readings = reader.readings()
+  wait(1s)
+  expect reader.text(".run") == "Run" and reader.readings() == readings and readings[0] != "70.0°"
+  reader.expect_sliders(Lengths(60, 130, 110, 110))
+}
+
+test "a parallelogram is mirrored, though its lengths stay the same" {
+  reader = open_chapter("timing")
+  reader.set_all(Lengths(100, 40, 100, 40))
+  reader.swap_ends()
+  reader.expect_sliders(Lengths(100, 40, 100, 40))
+  expect reader.readings() == ["110.0°", "110.0°", "1.00", "1.00"]
+}
+
+test "there's no other end if nothing can move, or if the elbow is on the input's pivot" {
+  reader = open_chapter("timing")
+  for ground in [150, 151] {
+    reader.set_all(Lengths(ground, 40, 60, 50))
+    expect not reader.can_swap_ends()
+  }
+
+  reader.set_all(Lengths(110, 70, 70, 110))
+  expect reader.can_swap_ends()
+  reader.repin()
+  expect is_at(reader.bar(:output, 110)[1], 0.0, 0.0) and not reader.can_swap_ends()
+}
+
+test "a kite with its tip on the output's pivot is mirrored, and then has no way back" {
+  reader = open_chapter("timing")
+  reader.set_all(Lengths(50, 50, 100, 100))
+  reader.turn("clockwise", 5)
+  reader.swap_ends()
+  reader.expect_sliders(Lengths(50, 100, 100, 50))
+  expect reader.readings() == ["180.0°", "180.0°", "undecided", "undecided"]
+  expect not reader.can_swap_ends()
+}
+
+test "a press draws the mirror image, and announces a switch if the assembly changes" {
+  reader = open_chapter("timing")
+  reader.turn("clockwise", 6)
+  [tip, elbow] = reader.bar(:coupler, 100) else panic("a bar has two ends")
+  reader.swap_ends()
+  coupler = reader.bar(:coupler, 100)
+  expect is_at(coupler[0], 100.0 - elbow.x, elbow.y) and is_at(coupler[1], 100.0 - tip.x, tip.y)
+  expect reader.readings() == ["86.7°", "200.0°", "−1.17", "0.85"]
+  expect reader.texts(".assembly p > *")
+    == ["In its left-hand assembly", "Switch 1: it was driven from the other end"]
+  expect reader.count(".jumped") == 0
+}
+
+test "a press at a change point asks again for the way on" {
+  reader = open_at_change_point()
+  reader.click("Go on right-hand")
+  reader.swap_ends()
+  expect reader.readings() == ["0.0°", "0.0°", "undecided", "undecided"]
+  expect reader.count(".choices button") == 2 and reader.count(".switched") == 0
 }

@@ -43,6 +43,11 @@ pub helper bench(
     @rig.turn_to(degrees)
   }
 
+  pub fn swap_ends() {
+    stop_motor()
+    @rig.swap_ends()
+  }
+
   pub fn start_motor() {
     @rig.start(@has_flywheel)
     @running_bench = name
