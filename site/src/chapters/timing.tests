@@ -327,3 +327,53 @@ test "a press at a change point asks again for the way on" {
   expect reader.readings() == ["0.0°", "0.0°", "undecided", "undecided"]
   expect reader.count(".choices button") == 2 and reader.count(".switched") == 0
 }
+
+// No label covers another, leaves the picture, or has its middle under the input's ring.
+fn Reader.expect_labels_apart(self) {
+  (stage, ring) = (@tab.bounding_box(@find(".stage")), @middle_of(".crank"))
+  tags = @tab.bounding_boxes(@find(".tag"))
+  expect tags.size == 4
+  for i, tag in tags {
+    expect not tags[..i].any(other => other.overlaps(tag))
+    expect stage.x <= tag.x and tag.x + tag.width <= stage.x + stage.width
+    expect stage.y <= tag.y and tag.y + tag.height <= stage.y + stage.height
+  }
+
+  for link in Link.all {
+    expect (@middle_of(".tag.link-{link.name}") - ring).length() > 22.0
+  }
+}
+
+// At 515 pixels the labels only just show their names, and at 870 the chart is beside the picture.
+test "each example's labels are apart, as it's set up and as it's repinned" {
+  set_time_limit(2m)
+  example = each("A quick return", "Even strokes", "A double-crank", "An input that rocks")
+  reader = open_chapter("timing")
+  reader.tab.click(css("#opening .run"))
+  reader.tab.set_frame_rate(20)
+  reader.click(example)
+  for is_repinned in [false, true] {
+    if is_repinned { reader.repin() }
+    wait(2s)
+    for width in [1280, 870, 515, 390, 320] {
+      reader.tab.resize(width, 800)
+      reader.expect_labels_apart()
+    }
+  }
+}
+
+// A pointer moves by whole pixels. Here 18 of them are 7 mm or 14, and a link grows by twice that.
+test "once the opening linkage is repinned, the ground's label still stretches the ground alone" {
+  set_time_limit(2m)
+  reader = open_chapter("timing")
+  reader.tab.click(css("#opening .run"))
+  (width, ground) = each((1280, 114), (320, 128))
+  reader.tab.resize(width, 800)
+  reader.repin()
+  wait(2s)
+  reader.grab(".tag.link-ground")
+  tag = reader.middle_of(".tag.link-ground")
+  reader.tab.point_at(reader.find(".stage"), tag.x + 18.0, tag.y)
+  reader.tab.pointer_up()
+  reader.expect_sliders(Lengths(ground, 40, 110, 80))
+}

@@ -22,6 +22,7 @@
 
 .nib { background: radial-gradient(circle, var(--link) 5px, transparent 6px) }
 
+/* tags.stet keeps the tags apart, and has their sizes. */
 .tag {
   padding: 0.1em 0.55em;
   border-radius: 1em;

@@ -3,7 +3,7 @@
 import ../rules/lengths { Link }
 import ../rules/pose { Pose }
 import ../rules/vector { Vector }
-import ./camera { Camera }
+import ./camera
 import ./controls { whole_degrees }
 import ./state { bench }
 
@@ -54,9 +54,9 @@ pub view Nib(at: Vector, on.grab) {
   ></Handle>
 }
 
-pub view LengthTag(pose: Pose, link: Link, view_from: Camera, can_stretch: Bool, on.grab) {
+pub view LengthTag(pose: Pose, link: Link, at: Vector, can_stretch: Bool, on.grab) {
   <Handle
-    at={tag_position(pose, link, view_from)}
+    at={at}
     class="tag link-{link.name}"
     class.stretchy={can_stretch}
     aria-hidden="true"
@@ -64,11 +64,4 @@ pub view LengthTag(pose: Pose, link: Link, view_from: Camera, can_stretch: Bool,
   >
     <span>"{link.name} "</span> "{pose.lengths.get(link)}"
   </Handle>
-}
-
-// A tag sits beside the middle of its link, on the side that's usually outside the loop.
-fn tag_position(pose: Pose, link: Link, view_from: Camera) -> Vector {
-  (start, end) = pose.ends(link)
-  side = pose.direction(link).perpendicular() * (if link is :input | :coupler { 1.0 } else { -1.0 })
-  view_from.place((start + end) / 2.0) + Vector(side.x * 48.0, side.y * -25.0)
 }

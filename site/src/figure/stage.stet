@@ -10,6 +10,7 @@ import ./handles
 import ./ink { Ink, Plate }
 import ./no_loop { NoLoop }
 import ./state { bench, next_seconds }
+import ./tags
 
 // What a pointer has hold of, and where it would be if nothing held it back.
 type Grip =
@@ -70,7 +71,7 @@ pub view Stage(
         :crank(hand + motion)
       }
       :stretch(link, length, along) => {
-        // The tag is at the link's middle, which moves half as far as its end.
+        // The tag is usually at the link's middle, which moves half as far as its end.
         wanted = length + 2.0 * motion.dot(along)
         if stretchy.has(link) { bench.stretch(link, nearest_length(wanted)) }
         :stretch(link, wanted, along)
@@ -106,12 +107,13 @@ pub view Stage(
           <Ink bench={bench} pen={fitted} pose={pose} view_from={@view_from}/>
         }
       </svg>
-      for link in Link.all {
-        if not @has_tags { continue }
+      placed = if @has_tags { tags.place(pose, @view_from) } else { [] }
+      for tag in placed {
+        link = tag.link
         <handles.LengthTag
           pose={pose}
           link={link}
-          view_from={@view_from}
+          at={tag.at}
           can_stretch={stretchy.has(link)}
           on.grab={@pressed = :stretch(link, F64(pose.lengths.get(link)), pose.direction(link))}
         />
