@@ -301,6 +301,7 @@ fn Mechanism.stance(self) -> Stance {
 
 pub fn Mechanism.can_swap_ends(self) -> Bool {
   claim if result { motion.fate(@lengths, :input) != :jams }
+  claim if @can_move() and motion.classify(@lengths) is not :kite | :rhombus { result }
 
   @can_move() and @pose() is some(pose) and not other_end.has_elbow_on_pivot(pose)
 }
@@ -321,6 +322,14 @@ pub fn Mechanism.swap_ends(edit self) {
     @switch_count == old @switch_count + 1 and @last_switch == :swapped_ends
   }
 
+  claim if old @can_swap_ends() {
+    @last_swap is some(swap) and swap.from == old @stance() and swap.to == @stance()
+  }
+
+  claim if old @can_swap_ends() and old @last_swap is some(last) and last.to == old @stance() {
+    @stance() == last.from
+  }
+
   if not @can_swap_ends() { return }
   from = @stance()
   to = if @last_swap is some(last) and last.to == from {
@@ -336,26 +345,22 @@ pub fn Mechanism.swap_ends(edit self) {
   if to.assembly != @assembly { @switch(:swapped_ends) }
 }
 
-pub spec fn Mechanism.swapped(self) -> Mechanism {
+// A swap as a value, for claims to use.
+pub fn Mechanism.swapped(self) -> Mechanism {
   var after = self
   after.swap_ends()
   after
 }
 
-// Nothing is lost by swapping twice, not even to rounding.
+// Nothing is lost by swapping twice, not even to rounding. Only a kite or a rhombus can refuse to
+// swap back.
 pub proof fn swaps_undo_each_other(before: Mechanism) {
-  require before.can_swap_ends(), before.swapped().can_swap_ends()
-
-  spec after = before.swapped().swapped()
-  claim after.lengths == before.lengths and after.assembly == before.assembly
-  claim after.half == before.half and after.opening() == before.opening()
-}
-
-// Any linkage that moves can be driven from either end, wherever it is, unless it's a kite or a
-// rhombus.
-pub proof fn only_kites_refuse_a_swap(before: Mechanism) {
-  require before.can_move(), motion.classify(before.lengths) is not :kite | :rhombus
-  claim before.can_swap_ends() and before.swapped().can_swap_ends()
+  spec is_kite = motion.classify(before.lengths) is :kite | :rhombus
+  claim if before.swapped() returns once {
+    if once.swapped() returns twice {
+      twice.stance() == before.stance() or (is_kite and not once.can_swap_ends())
+    }
+  }
 }
 
 // A switch is announced with the drawing, so none may be made while there isn't one.

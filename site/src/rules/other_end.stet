@@ -1,5 +1,5 @@
 // A linkage as it's seen from behind, where its output is the input and its tip is the elbow.
-import ./lengths { Lengths }
+import ./lengths { Length, Lengths }
 import ./motion
 import ./pose { Assembly, Half, Pose }
 import ./travel { Opening, inner_limit, outer_limit, rounding }
@@ -19,7 +19,19 @@ pub data Stance { lengths: Lengths, angle: Opening, half: Half, assembly: Assemb
 pub fn has_elbow_on_pivot(pose: Pose) -> Bool {
   claim if result { motion.classify(pose.lengths) is :kite | :rhombus }
 
-  pose.elbow.x.abs() <= off_pivot and pose.elbow.y.abs() <= off_pivot
+  if pose.elbow.x.abs() > off_pivot or pose.elbow.y.abs() > off_pivot { return false }
+  proof close_squares_are_equal(pose.lengths.ground, pose.lengths.output)
+  proof close_squares_are_equal(pose.lengths.input, pose.lengths.coupler)
+  true
+}
+
+proof fn close_squares_are_equal(first: Length, second: Length) {
+  require (F64(first) * F64(first) - F64(second) * F64(second)).abs() <= 2.0
+  claim first == second
+
+  prove F64(first) * F64(first) == F64(first * first)
+  prove F64(second) * F64(second) == F64(second * second)
+  prove (first * first - second * second).abs() <= 2
 }
 
 // The stance that draws this pose mirrored left to right. At a stop, either assembly would do that,
