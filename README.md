@@ -85,12 +85,20 @@ curve. At a limit position, the input and coupler have to be in line and the out
 It's proved that "Turn to stretched" and "Turn to folded" are made of ordinary counterclockwise turns.
 That they arrive is only tested.
 
-**Driving from the other end shows the same linkage from behind.** Chapter 7's button stops the motor,
-exchanges the input's and the output's lengths, and shows the mirror image of what was drawn. It's never
-a jump, and a second press brings back the lengths and the position. The button is disabled where
-nothing can move, and where the elbow is on the input's pivot.
+**Driving from the other end shows the same linkage from behind.** It's proved that chapter 7's button
+exchanges the input's and the output's lengths and keeps the other two, that it never records a jump or
+clears one, and that it records a switch just when the assembly's name changes. It's also proved that
+a second press brings back exactly the lengths, the input's angle and the assembly, unless the button
+has been disabled. And it's proved that the button is disabled where nothing can move, and otherwise
+only for a kite or a rhombus. That a press shows the mirror image is only tested, to a hundredth of a
+millimeter, on generated linkages and right beside their stops. It's also only tested that a press
+stops the motor, that a limit position becomes a dead point, and that the button is disabled with the
+elbow on the input's pivot, which means within a thousandth of a millimeter each way.
 
-**The links' labels stay apart** in chapter 7's examples, as they're set up or repinned, on a phone too.
+**The links' labels stay apart,** in a window of 320 pixels or more. One that would come too near
+another moves along its link or to its other side, or failing that, straight up or down. This is only
+tested: in Chromium at a selection of widths for chapter 7's examples, as they're set up and repinned,
+and by the labels' worked-out places for generated linkages.
 
 **No number is shown where there isn't one.** It's proved that there are ratios just when the loop can
 move, and strokes just when it's a crank-rocker. It's also proved that both ratios are undecided when
@@ -161,11 +169,12 @@ vehicles. Its remarks on history and on real machines are neither proved nor tes
 - After a choice at a stop, the input moves on by up to 12° to show what was chosen, except at a
   change point in chapter 7.
 - Driving from the other end makes the old tip the elbow, and the loop may turn the other way there.
-  The assembly then has the other name, and the strip announces a switch. At a dead point or a change
-  point either name fits, so it stays, unless a second press is bringing back the old one. A press at a
-  change point asks again for the way on.
+  The assembly then has the other name, and the strip announces a switch. If the press ends at a dead
+  point or a change point, either name fits, so it stays, unless a second press is bringing back the
+  old one. A press at a change point asks again for the way on.
 - A kite or rhombus with its tip on the output's pivot can be driven from the other end. But that puts
   its elbow on the input's pivot, which disables the button, so there's no second press.
+- Labels make way for each other in every chapter. They leave the room that a phone needs, at any width.
 - One motor runs at a time. The opening one starts by itself, unless the device asks for less motion.
 
 ## The code
