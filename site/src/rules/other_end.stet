@@ -29,6 +29,7 @@ proof fn close_squares_are_equal(first: Length, second: Length) {
   require (F64(first) * F64(first) - F64(second) * F64(second)).abs() <= 2.0
   claim first == second
 
+  // Floats hold both squares exactly.
   prove F64(first) * F64(first) == F64(first * first)
   prove F64(second) * F64(second) == F64(second * second)
   prove (first * first - second * second).abs() <= 2
