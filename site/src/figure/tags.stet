@@ -19,6 +19,7 @@ const right_of_way: List<Link> = [:ground, :input, :output, :coupler]
 
 pub data Tag { key link: Link, at: Vector }
 
+// The tags come back in order round the loop.
 pub fn place(pose: Pose, view_from: Camera) -> List<Tag> {
   var tags = List<Tag>()
   for link in right_of_way {
@@ -35,7 +36,7 @@ pub fn place(pose: Pose, view_from: Camera) -> List<Tag> {
     tags.push(Tag { link, at })
   }
 
-  tags
+  tags.sorted_by(tag => Int(tag.link))
 }
 
 // A spot that's this share of the way along a link. Side 1 is usually outside the loop, and -1 is

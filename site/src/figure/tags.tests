@@ -15,13 +15,13 @@ fn staged(lengths: Lengths, degrees: F64, assembly: Assembly) -> (Pose, Camera) 
 test "tags that are apart stay beside the middles of their links" {
   (pose, view_from) = staged(Lengths(100, 40, 110, 80), 70.0, :right)
   expect place(pose, view_from).map(tag => tag.at)
-    == right_of_way.map(link => beside(pose, link, view_from, 0.5, 1.0))
+    == Link.all.map(link => beside(pose, link, view_from, 0.5, 1.0))
 }
 
 fn expect_apart(lengths: Lengths, degrees: F64, assembly: Assembly) {
   (pose, view_from) = staged(lengths, degrees, assembly)
   tags = place(pose, view_from)
-  expect tags.size == 4 and Link.all.all(link => tags.any(tag => tag.link == link))
+  expect tags.map(tag => tag.link) == Link.all
   for i, tag in tags { expect is_clear(tag.at, tags[..i]) }
 }
 
