@@ -20,10 +20,17 @@ experimental, and this one has been tried only in Chromium.
 
 ## The rules that it keeps
 
-The proofs are about the code in site/src/rules, and about calls that return. That the page draws and
-says what that code works out is only tested, by reading its figures back. The prover can't follow
-trigonometry, so wherever an angle is worked out from lengths, or a position from an angle, that step
-is only tested.
+The input turns on one pivot, and the output on the other. The *tip* is the pin between the input and
+the coupler, and the *elbow* is the pin between the coupler and the output. A *stop* is a dead point or
+a change point.
+
+The proofs are about the code in site/src/rules, and don't cover a call that panics or never ends. Two
+things are only tested, for all the rules below:
+
+- The page itself: that each key, button and drag reaches that code, and that the page draws and says
+  what the code works out.
+- Trigonometry, which the prover can't follow. That's every step that works out an angle from lengths,
+  or a position from an angle.
 
 **Links keep their lengths.** It's proved, rounding included, that in every position each link is
 within a thousandth of a millimeter of its length, and that no turn, by hand or motor, and no choice
@@ -31,21 +38,24 @@ at a stop changes a length.
 
 **The input goes where it's turned, and never skips a stop.** It's proved that its angle changes by
 the amount of a turn, to a billionth of a degree, or else that it comes to rest against the first stop
-on the way. A key, a frame of the motor and a hand that hasn't slipped past a stop each make one such
-turn, and the motor never slows to a halt short of a stop. It's also proved that an input that can
-move has a dead point just when it rocks, and a change point just when the linkage is borderline. The
-stops' angles are tested, for every stop that there can be. It's only tested that the tip is drawn at
-the input's angle, that no pin jumps as it turns, that it never outruns a hand or goes against it, and
-how far it moves for each key and button, and after a choice at a stop.
+on the way. That holds for a key, a hand and the motor, and the motor never slows to a halt short of a
+stop. It's also proved that an input that can move has a dead point just when it rocks, and a change
+point just when the linkage is borderline. The stops' angles are tested, for every stop that there can
+be. It's only tested that the tip is drawn at the input's angle, and that no pin jumps as it turns. So
+is the turn that's asked for: which way and how far a hand, a key, a button or a choice at a stop takes
+the input, and when a hand that has slipped past a stop takes hold again.
 
 **The mechanism never flips silently.** It stops at each dead point and change point and asks, unless
 its motor is running with the flywheel on. A strip under the picture names the assembly, and announces
-each switch. It's proved that the elbow is on its assembly's side of the diagonal, or on that line to
-within rounding. It's also proved that turning, stretching and a motor with no flywheel never change
-the assembly, that pushing through and a flywheel change it only at a stop, and that they, repinning
-the elbow and setting up an example each record the switch that they make. Nor does an example with no
-drawing make one, or a running motor with no flywheel leave a stop that's in its way. The announcing
-itself is only tested.
+each switch. The asking and the announcing are only tested. It's proved that:
+
+- The elbow is on its assembly's side of the line from the tip to the output's pivot, or on that line
+  to within rounding.
+- Turning, stretching and a motor with no flywheel never change the assembly. That motor stalls at a
+  stop that's in its way.
+- Pushing through and a flywheel change the assembly only at a stop.
+- Every switch is recorded, including one made by repinning the elbow or setting up an example. An
+  example with no drawing makes none.
 
 **Nor does a stretch throw a pin silently.** It's proved that a stretch leaves the input at the angle
 that it was last turned to, or as near as the stops allow. Even so it can throw a pin, as when the tip
@@ -74,9 +84,9 @@ just when the loop can't close. The explanation's words and sums are only tested
 
 **The game marks fairly.** It's proved that a guess can be locked in just when it's complete and the
 loop closes, and that it then takes no new picks. A round gets one mark, which is right just when all
-three guesses match the motion of the lengths that were locked in. The game gives out no answer before
-that, and the next round keeps the marks and the score. That the linkage on show still has those
-lengths is checked after each event in the tests, and isn't proved.
+three guesses match the motion of the lengths that were locked in. No guess is called right or wrong
+before that, and the next round keeps the marks and the score. It's only tested that the linkage can't
+be cranked until the guess is locked in, and that the one on show still has the locked-in lengths.
 
 **The chart, the readings and the limit positions describe the linkage as it's drawn,** in its present
 assembly. This is only tested. On generated linkages, the speed ratio is compared with how fast the
@@ -88,12 +98,13 @@ That they arrive is only tested.
 **Driving from the other end shows the same linkage from behind.** It's proved that chapter 7's button
 exchanges the input's and the output's lengths and keeps the other two, that it never records a jump or
 clears one, and that it records a switch just when the assembly's name changes. It's also proved that
-a second press brings back exactly the lengths, the input's angle and the assembly, unless the button
-has been disabled. And it's proved that the button is disabled where nothing can move, and otherwise
-only for a kite or a rhombus. That a press shows the mirror image is only tested, to a hundredth of a
-millimeter, on generated linkages and right beside their stops. It's also only tested that a press
-stops the motor, that a limit position becomes a dead point, and that the button is disabled with the
-elbow on the input's pivot, which means within a thousandth of a millimeter each way.
+a second press straight after the first brings back exactly the lengths, the input's angle and the
+assembly, unless the first has disabled the button. And it's proved that the button is disabled where
+nothing can move, and otherwise only for a kite or a rhombus. That a press shows the mirror image is
+only tested, to a hundredth of a millimeter, on generated linkages and right beside their stops. It's
+also only tested that a press stops the motor, that a limit position becomes a dead point, and that a
+kite's or a rhombus's button is disabled just when its elbow is on the input's pivot, which means
+within a thousandth of a millimeter each way.
 
 **The links' labels stay apart,** in a window of 320 pixels or more. One that would come too near
 another moves along its link or to its other side, or failing that, straight up or down. This is only
@@ -106,18 +117,18 @@ the input rests at a change point, and that only a borderline linkage's ever are
 point, the chart's gaps, and that a jammed linkage has no chart are only tested.
 
 **"Even" is exact.** It's decided in whole numbers. It's proved that the strokes are called even just
-when ground² + input² = coupler² + output², and that "Quicker back" and "Quicker out" agree with the
-exact cosines of the limit positions. That they agree with the angles that are shown is only tested.
+when ground² + input² = coupler² + output², and that "Quicker back" and "Quicker out" follow an exact
+formula for which stroke is the longer. That they agree with the angles that are shown is only tested.
 
 **A wiper is accepted just when it meets all four lines of the brief.** It's proved that it's accepted
 just when it's a crank-rocker, its sweep is within 1.05° of the job's, its elbow is 40° or more from in
 line with the input at 0° and at 180°, and its time ratio rounds into the job's range, all give or take
 a millionth. That range is 1.13 to 1.17 for the tractor, and 1.02 or less for the van and the car. Its
-input then spins and its output rocks. It's also proved that each job starts without an accepted
-design, and that "Show me a design" picks one. Those claims share the law of cosines and the working of
-the time ratio with the code, so a test also judges every design that the sliders allow against a plain
-version of the brief. That the elbow is at its worst in those two positions, and that the sweep is what
-the output swings through, are only tested.
+input then spins and its output rocks. It's also proved that no job's starting design is accepted, and
+that "Show me a design" always gives one that is. The proofs take the angles and the time ratio as the
+code works them out, so a test also judges every design that the sliders allow against a plain version
+of the brief. That the elbow is at its worst in those two positions, and that the sweep is what the
+output swings through, are only tested.
 
 **Following the hints always gets there.** It's proved that there's a hint just when the design isn't
 accepted, that the sliders have room to follow it, and that each millimeter of following it shortens
