@@ -59,3 +59,60 @@ All of it was on the built page in Chromium, and was compared with formulas of m
 
 I also saw the gap that the owner has already accepted: with 50, 80, 170, 200 at 5°, shortening the
 coupler by 1 mm moves the elbow 52 mm with no notice.
+
+## 2027-01-09, a second review, at 30b9f37
+
+I looked where the first review didn't, and found three more bugs. None is a wrong type, length or mark,
+or a silent switch of assembly. The code hasn't changed, so the first review's two bugs are still open.
+
+### What I tried
+
+All of it was on the released page in Chromium, and was compared with formulas of my own. Touch was
+emulated, and I had no real phone or screen reader.
+
+- Chapter 4: the pen, its dotted curve, its ink and its red stretches, in 3,000 positions of 150
+  linkages, many of them borderline or a millimeter from a kite. I also dragged each example's pen.
+- The notice of a jump, with its pin and its figure, over 2,900 stretches, 88 of which jumped.
+- Chapter 5's percentage, turning arrow and chart in 2,400 positions, and the wiper's four lines, tick
+  and cleared glass for 1,200 designs, 139 of which passed.
+- The keyboard alone at a dead point, in the game and in the wiper's hints. The wheel, a second button
+  and letting go outside the picture during a drag. Scrolling by touch, upright and sideways.
+- Reloading, leaving the page and coming back, a link to a chapter, dark mode and forced colors.
+- The labels of random linkages, also with the browser's font at 20 and 24 pixels. At seven widths from
+  320 to 1920, whether an example's button stays put when it's pressed, and whether the explanation of
+  an open loop fits.
+
+### Bugs
+
+1. **Scrolling with a finger can change a length, and lose a finished design.** On a touch screen of 390
+   by 844, press "Give me hints" and "Show me a design" in chapter 8. The tractor is ticked, with an
+   input, coupler and output of 38, 119 and 80. Put a finger on the coupler's slider, in the middle of
+   the screen, and swipe straight up to read on.
+   - The page should scroll and the design should stay, since the finger never went along the slider.
+   - The page scrolls 202 pixels, the coupler becomes 145, and the tick goes. Nothing gives the old
+     length or brings it back.
+   - The same swipe in chapter 3 changes the first puzzle's input from 35 to 145. A plain slider on an
+     empty page does this too in this Chromium, but the essay has 33 of them in the way of a scroll.
+2. **Near a kite, the pen inks lines that it never followed.** In chapter 4, set 200, 199, 100, 100, put
+   the pen at 100% along and 0% across, and press "Turn clockwise" nine times.
+   - The pen is on the elbow, so all its ink should be on the output's circle, as the dotted curve is.
+   - The ink has sharp corners, and a straight line 127 mm long that passes 23 mm inside the circle.
+   - The motor does it too. With 199, 200, 150, 150 and the opening pen, its ink is 16 mm off the curve.
+3. **The picture's edge can cut the length off a label.** In chapter 1, in a window 1280 pixels wide,
+   set 200, 40, 160, 20, and press "Turn clockwise" three times.
+   - The output's label should read "output 20", as the other three give their lengths.
+   - It reads "output", and the rest is outside the picture. The slider still gives the length. This
+     happened to a label in 5 of 1,600 random positions, and not in the "Try" examples or the map's.
+
+### For the owner to decide
+
+1. **Should the motor slow down where the tip passes close to the output's pivot?** In chapter 1, set 99,
+   100, 150, 150 and press Run. Once in each turn the elbow moves about 160 mm in each of two frames
+   running. That's the linkage's true motion, in one assembly, so there's no notice. But a student may
+   take it for the silent flip that the spec rules out. The motor does slow for a dead point.
+2. **Should "Next linkage" keep the keyboard in the game?** Press it with Enter. It turns into a disabled
+   button and loses the focus, and the next Tab goes to chapter 4's ring. The new guesses are reached
+   by going backward, in every round.
+3. **Should a finger be able to scroll past the map?** A swipe that starts on it moves the marker and
+   never scrolls. On a phone of 390 by 844 it's 348 pixels square, and one swipe took "Found 1 of 11" to
+   "Found 4 of 11". With the phone on its side, the map is taller than the screen.
